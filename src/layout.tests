@@ -1,0 +1,35 @@
+fn sample() -> Header {
+  Header { id: 7, capacity: 512, name: "disk".bytes, head: 40, tail: 8 }
+}
+
+test "each field is where LAYOUT.md puts it" {
+  bytes = sample().encode()
+  expect bytes.size == 44
+  expect bytes[..16] == concat(["TRCRING1", [7, 0, 0, 0, 0, 2, 0, 0]])
+  expect bytes[16..32] == concat(["disk", [u8(0); 12]])
+  expect bytes[36..] == [40, 0, 0, 0, 8, 0, 0, 0]
+}
+
+test "a header reads back, whatever its pointers hold" (id: u32, head: u32, tail: u32) {
+  header = Header { id, capacity: max_capacity, name: "sixteen-byte-tag".bytes, head, tail }
+  expect parse_header(header.encode()) == header
+}
+
+test "a flipped bit in the fixed fields is refused" {
+  for bit in 0..36 * 8 {
+    var bytes = sample().encode()
+    bytes[bit / 8] ^= u8(1) << (bit % 8)
+    expect parse_header(bytes) is none
+  }
+}
+
+test "a header that's cut short is refused" {
+  for size in 0..header_size { expect parse_header(sample().encode()[..size]) is none }
+}
+
+test "an impossible capacity is refused, even with the right checksum" {
+  var bytes = sample().encode()
+  bytes.store_le32(12, each(0, 252, 258, (256 << 20) + 4))
+  bytes.store_le32(32, crc.crc32c(0, bytes[..32]))
+  expect parse_header(bytes) is none
+}
