@@ -1,0 +1,129 @@
+// Finds the records in a ring's data area by their marks alone, without using the pointers.
+must only panic explicitly
+
+import crc
+import ./layout { Header }
+
+pub const prefix_size = 24  // The fields that come before the message.
+pub const min_length = 28
+pub const max_length = 1024
+
+pub type Offset = Int where 0 <= it < layout.max_capacity
+pub type Length = u16 where min_length <= it <= max_length
+
+pub type State =
+  | committed
+  | unfinished  // The writer never set the commit mark.
+  | corrupt     // The commit mark doesn't match the bytes.
+  | cut_off     // The dump ends inside the record.
+
+// A record whose begin mark matches, so these fields can be trusted in every state.
+pub data Record {
+  offset: Offset,
+  length: Length,
+  thread: u16,
+  session: u32,
+  sequence: u32,
+  micros: u64,
+  state: State,
+}
+
+// `area` is shorter than the capacity if the dump ends inside the ring.
+pub data Ring { header: Header, area: [u8] } where area.size <= header.capacity
+
+// The bytes that a record of this length takes, with its padding.
+pub fn padded_size(length: Length) -> Int { (Int(length) + 3) / 4 * 4 }
+
+pub fn Record.size(self) -> Int { padded_size(@length) }
+
+// The most bytes that a record can take in a ring of this capacity.
+pub fn largest_size(capacity: layout.Capacity) -> Int { min(max_length, capacity / 16 * 4) }
+
+// `prefix` is the start of a record. The place of the mark itself is ignored.
+pub fn begin_mark(ring_id: u32, offset: Offset, prefix: [u8]) -> u32 {
+  require prefix.size >= prefix_size
+
+  var covered = [u8(0); prefix_size + 4]
+  covered.store_le32(0, ring_id)
+  covered.store_le32(4, u32(offset))
+  covered[8..].copy_from(prefix[4..prefix_size])
+  crc.crc32c(0, covered)
+}
+
+pub fn commit_mark(covered: [u8]) -> u32 {
+  // A mark that was never written can't match by chance.
+  claim result != 0
+
+  crc.crc32c(0, covered) | 1
+}
+
+// Judges a record of `size` bytes, given as many of them as the dump holds.
+fn state_of(bytes: [u8], size: Int) -> State {
+  require size >= min_length
+  claim (result is :committed)
+    == (bytes.size >= size and bytes.load_le32(size - 4) == (crc.crc32c(0, bytes[..size - 4]) | 1))
+
+  // A record whose commit mark is still zero is never taken as complete, whatever else it holds.
+  claim if bytes.size >= size and bytes.load_le32(size - 4) == 0 { result is :unfinished }
+
+  if bytes.size < size { return :cut_off }
+  mark = bytes.load_le32(size - 4)
+  if mark == commit_mark(bytes[..size - 4]) { return :committed }
+  if mark == 0 { :unfinished } else { :corrupt }
+}
+
+// Reads the record that begins at `offset`, if one does. `bytes` are the ring's from there on.
+fn parse_record(header: Header, offset: Offset, bytes: [u8]) -> Record? {
+  if bytes.size < prefix_size { return none }
+  length = try Length.of(bytes.load_le16(4))
+  if length > largest_size(header.capacity) { return none }
+  if bytes.load_le32(0) != begin_mark(header.id, offset, bytes) { return none }
+
+  Record {
+    offset,
+    length,
+    thread: bytes.load_le16(6),
+    session: bytes.load_le32(8),
+    sequence: bytes.load_le32(12),
+    micros: bytes.load_le64(16),
+    state: state_of(bytes, padded_size(length)),
+  }
+}
+
+// Returns `size` bytes from `offset`, rejoined across the wrap, or fewer if the dump ends first.
+fn Ring.rejoin(self, offset: Offset, size: Int) -> List<u8> {
+  require offset <= @area.size, 0 <= size <= max_length * 2
+
+  var bytes = copy @area[offset..].first_items(size)
+  if @area.size == @header.capacity { bytes.extend(@area.first_items(size - bytes.size)) }
+  bytes
+}
+
+// Returns every record, in order of offset.
+pub fn Ring.survey(self) -> List<Record> {
+  // Records that begin in the last stretch may wrap, so they're read from a rejoined copy of it.
+  seam_at = max(@area.size - max_length, 0) / 4 * 4
+  seam = @rejoin(seam_at, max_length * 2)
+
+  var found = List<Record>(), offset = 0
+  while offset < @area.size {
+    bytes = if offset < seam_at { @area[offset..] } else { seam[offset - seam_at..] }
+    record = parse_record(@header, offset, bytes) else {
+      offset += 4
+      continue
+    }
+
+    // The rest of a record that isn't committed may still hold others, so it's searched too.
+    offset += if record.state is :committed { record.size() } else { prefix_size }
+    found.push(record)
+  }
+
+  found
+}
+
+// The bytes that lie where the record's message belongs, as far as the dump holds them.
+pub fn Ring.message(self, record: Record) -> List<u8> {
+  offset = (record.offset + prefix_size) % @header.capacity
+  if offset > @area.size { return [] }
+  @rejoin(offset, Int(record.length) - min_length)
+}

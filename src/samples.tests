@@ -1,0 +1,22 @@
+// Rings for the other tests to start from.
+import ./layout { Header }
+import ./writer { Event, Writer }
+
+pub fn empty_ring(capacity: layout.Capacity = 256) -> Writer {
+  Writer(Header { id: 7, capacity, name: "test".bytes }, 0xa)
+}
+
+pub fn event(message: [u8]) -> Event { Event { thread: 3, micros: 1500, message } }
+
+// Writes records of 40 bytes, so a ring of 256 holds six of them and has 16 bytes free.
+pub fn write_records(edit ring: Writer, count: Size) {
+  for _ in 0..count {
+    ring.write(event("message {ring.next_sequence.zero_pad(4).last_bytes(4)}".bytes))
+  }
+}
+
+pub fn ring_after(count: Size, capacity: layout.Capacity = 256) -> Writer {
+  var ring = empty_ring(capacity)
+  write_records(edit ring, count)
+  ring
+}
