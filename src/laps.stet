@@ -1,0 +1,91 @@
+// Puts records in the order they were written, and finds each session's last lap of the ring.
+import ./layout { Capacity }
+import ./records { Record }
+
+// The records `from..to` of an ordered list, which can all have been in the ring at one time.
+// They span `size` bytes, with any gaps between them.
+pub data Lap { from: Size, to: Size, size: Int } where from < to
+
+// What lies between two records of a lap. Both numbers are 0 if one follows the other directly.
+pub data Gap { bytes: Int, missing: Int }
+
+// How far a writer moves to get from one offset to another.
+pub fn distance(from: Int, to: Int, capacity: Capacity) -> Int {
+  require 0 <= from < capacity, 0 <= to < capacity
+  claim 0 <= result < capacity
+  claim from + result == to or from + result == to + capacity
+
+  if from <= to { to - from } else { to + capacity - from }
+}
+
+// The offset just past a record.
+pub fn end_of(record: Record, capacity: Capacity) -> Int {
+  (record.offset + record.size()) % capacity
+}
+
+pub fn gap_between(older: Record, newer: Record, capacity: Capacity) -> Gap {
+  Gap {
+    bytes: distance(end_of(older, capacity), newer.offset, capacity),
+    missing: newer.sequence -% older.sequence -% 1,
+  }
+}
+
+// Whether the missing records could have filled exactly these bytes.
+fn Gap.is_possible(self, capacity: Capacity) -> Bool {
+  @missing * records.min_length <= @bytes <= @missing * records.largest_size(capacity)
+}
+
+// Groups the records by session, each from oldest to newest, and returns every session's last lap.
+pub fn arrange(edit found: [Record], capacity: Capacity) -> List<Lap> {
+  found.sort_by_int(record => (Int(i32.wrap(record.session)) << 32) + Int(record.sequence))
+
+  var laps = List<Lap>(), from = 0
+  while from < found.size {
+    session = found[from].session
+    size = found[from..].find_where(record => record.session != session) else (found.size - from)
+    unwrap_sequence(edit found[from..from + size])
+    laps.push(last_lap(found, from, from + size, capacity))
+    from += size
+  }
+
+  laps
+}
+
+// Sequence numbers go round a circle, so the oldest record is the one after the widest jump.
+fn unwrap_sequence(edit sorted: [Record]) {
+  var oldest = 0, widest = sorted[0].sequence -% sorted[sorted.size - 1].sequence
+  for i in 1..sorted.size {
+    jump = sorted[i].sequence - sorted[i - 1].sequence
+    if jump > widest { (oldest, widest) = (i, jump) }
+  }
+
+  if oldest == 0 { return }
+  sorted[..oldest].reverse()
+  sorted[oldest..].reverse()
+  sorted.reverse()
+}
+
+// Walks back from a session's newest record for as long as the lengths agree with the sequence
+// numbers and the records fit in the ring together. It goes by sequence number and not by offset,
+// since a leftover in a large gap could otherwise pass for the gap's far side.
+fn last_lap(ordered: [Record], from: Size, to: Size, capacity: Capacity) -> Lap {
+  require from < to <= ordered.size
+  claim from <= result.from and result.to == to
+
+  // Neighbors in a lap have consecutive numbers if they touch, and otherwise have room between
+  // them for every record that's missing.
+  claim every i in result.from + 1..to {
+    gap_between(ordered[i - 1], ordered[i], capacity).is_possible(capacity)
+  }
+
+  var oldest = to - 1, size = ordered[oldest].size()
+  while oldest > from {
+    older = ordered[oldest - 1]
+    gap = gap_between(older, ordered[oldest], capacity)
+    if not gap.is_possible(capacity) or size + gap.bytes + older.size() > capacity { break }
+    size += gap.bytes + older.size()
+    oldest -= 1
+  }
+
+  Lap { from: oldest, to, size }
+}
