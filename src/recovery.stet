@@ -1,0 +1,142 @@
+// Decides where a ring's timeline starts. The tail, the head and the records each have one vote.
+import ./laps { Lap, distance, end_of }
+import ./layout { Capacity, Header }
+import ./records { Record, Ring }
+
+pub data Votes { tail: Bool, head: Bool, records: Bool }
+
+pub fn Votes.count(self) -> Int { Int(@tail) + Int(@head) + Int(@records) }
+
+// One way to read a ring: its timeline is the records `from..to`.
+pub data Reading { from: Size, to: Size, votes: Votes } where from < to
+
+// `records` has every record that was found, by session and then from oldest to newest. There's
+// no reading if there are no records, and more than one if the evidence is tied.
+pub data Recovery { records: List<Record>, readings: List<Reading> }
+
+pub fn recover(ring: Ring) -> Recovery {
+  var found = ring.survey()
+  last_laps = laps.arrange(edit found, ring.header.capacity)
+  readings = best_supported(candidates(ring.header, found, last_laps))
+  Recovery { records: found, readings }
+}
+
+pub fn Recovery.timeline(self, reading: Reading) -> [Record] { @records[reading.from..reading.to] }
+
+// The records that are in no reading.
+pub fn Recovery.leftovers(self) -> List<Record> {
+  var leftovers = List<Record>(), next = 0
+  for reading in @readings {
+    // Readings are in order, and two of one lap overlap.
+    if next < reading.from { leftovers.extend(@records[next..reading.from]) }
+    next = reading.to
+  }
+
+  leftovers.extend(@records[next..])
+  leftovers
+}
+
+fn best_supported(readings: [Reading]) -> List<Reading> {
+  // A reading is kept exactly when no other has more votes.
+  claim every kept in result { readings.has(kept) }
+  claim every reading in readings {
+    result.has(reading) == readings.all(other => other.votes.count() <= reading.votes.count())
+  }
+
+  // A tie is never settled by dropping one side, and something is always left.
+  claim every kept in result {
+    every other in readings {
+      if other.votes.count() == kept.votes.count() { result.has(other) }
+    }
+  }
+
+  claim result.is_empty() == readings.is_empty()
+
+  best = readings.max_by(reading => reading.votes.count()) else return []
+  readings.filter(reading => reading.votes.count() == best.votes.count())
+}
+
+// A timeline may start at the oldest record of any lap, or a little later if the tail says so.
+fn candidates(header: Header, ordered: [Record], last_laps: [Lap]) -> List<Reading> {
+  could_be_current = vote_of_records(ordered, last_laps, header.capacity)
+  var readings = List<Reading>()
+  for i, lap in last_laps {
+    lap_records = ordered[lap.from..lap.to]
+    votes = Votes {
+      tail: header.tail == lap_records[0].offset,
+      head: head_supports(header, lap_records, 0),
+      records: could_be_current[i],
+    }
+
+    readings.push(Reading { from: lap.from, to: lap.to, votes })
+    if released_count(header, lap_records) is some(released) {
+      later = Votes {
+        tail: true,
+        head: head_supports(header, lap_records, released),
+        records: false,
+      }
+
+      readings.push(Reading { from: lap.from + released, to: lap.to, votes: later })
+    }
+  }
+
+  readings
+}
+
+// How many of a lap's records the tail has passed, if a writer could have moved it there to make
+// room for one more record. A tail that's further on than that can only be wrong.
+fn released_count(header: Header, lap: [Record]) -> Size? {
+  count = try lap.find_where(record => record.offset == header.tail)
+  if count == 0 { return none }
+  room = room_before(lap, count - 1, header.capacity)
+  if room < records.largest_size(header.capacity) { count } else { none }
+}
+
+// The bytes from the end of a lap's newest record to the start of the one at `index`.
+fn room_before(lap: [Record], index: Size, capacity: Capacity) -> Int {
+  distance(end_of(lap[lap.size - 1], capacity), lap[index].offset, capacity)
+}
+
+// Whether the head is where a writer would have left it, if `start` is the oldest record it holds.
+fn head_supports(header: Header, lap: [Record], start: Size) -> Bool {
+  if not is_position(header.head, header.capacity) { return false }
+  reserved = distance(end_of(lap[lap.size - 1], header.capacity), header.head, header.capacity)
+  if reserved == 0 { return start == 0 }
+
+  // A writer reserves one record's space at a time, and first moves the tail just clear of it.
+  records.min_length <= reserved <= records.largest_size(header.capacity)
+    and header.tail == lap[start].offset
+    and reserved <= room_before(lap, start, header.capacity)
+    and (start == 0 or room_before(lap, start - 1, header.capacity) < reserved)
+}
+
+pub fn is_position(pointer: u32, capacity: Capacity) -> Bool {
+  pointer < capacity and pointer % 4 == 0
+}
+
+// For each lap, whether the records alone allow it to be the current one. They don't if another
+// session begins just where it ends, or if it only shows through a hole in the widest that's left.
+fn vote_of_records(ordered: [Record], last_laps: [Lap], capacity: Capacity) -> List<Bool> {
+  var first_records = Map<Int, u32>()
+  for record in ordered {
+    if record.sequence == 0 { first_records[record.offset] = record.session }
+  }
+
+  var votes = last_laps.map(lap => {
+    newest = ordered[lap.to - 1]
+    not (first_records.get(end_of(newest, capacity)) is some(session) and session != newest.session)
+  })
+
+  var widest: Lap? = none
+  for i, lap in last_laps {
+    if votes[i] and lap.size > (widest?.size else 0) { widest = lap }
+  }
+
+  outer = widest else return votes
+  for i, lap in last_laps {
+    depth = distance(ordered[outer.from].offset, ordered[lap.to - 1].offset, capacity)
+    if lap.size < outer.size and depth < outer.size { votes[i] = false }
+  }
+
+  votes
+}

@@ -1,0 +1,97 @@
+import ./samples { empty_ring, event, ring_after, write_records }
+import ./writer { Writer }
+
+// The sequence numbers in each reading.
+fn readings_of(writer: Writer) -> List<List<u32>> {
+  recovery = recover(writer.ring())
+  recovery.readings.map(reading => recovery.timeline(reading).map(record => record.sequence))
+}
+
+fn leftovers_of(writer: Writer) -> List<u32> {
+  recover(writer.ring()).leftovers().map(record => record.sequence)
+}
+
+// Records 6 to 9 of one session are at offsets 240, 24, 64 and 104, and 0 and 1 of the next are at
+// 144 and 184.
+fn restarted() -> Writer {
+  var writer = ring_after(10)
+  writer.restart(0xb)
+  write_records(edit writer, 2)
+  writer
+}
+
+test "an empty ring has no reading" { expect readings_of(empty_ring()) == [] }
+
+test "an undamaged ring has every vote" {
+  recovery = recover(ring_after(each(1, 7, 10), capacity: each(256, 280)).ring())
+  expect recovery.readings.map(reading => reading.votes.count()) == [3]
+}
+
+test "one wrong pointer never moves the start" {
+  writer = if each(true, false) { restarted() } else { ring_after(10) }
+  for pointer in 0..300 {
+    var wrong_tail = copy writer, wrong_head = copy writer
+    wrong_tail.header.tail = u32(pointer)
+    wrong_head.header.head = u32(pointer)
+    expect readings_of(wrong_tail) == readings_of(writer)
+    expect readings_of(wrong_head) == readings_of(writer)
+  }
+}
+
+test "the records alone find the start when both pointers are garbage" {
+  var plain = ring_after(10), two_sessions = restarted()
+  (plain.header.head, plain.header.tail) = (0xffff_ffff, 0xffff_ffff)
+  two_sessions.header = plain.header
+  expect readings_of(plain) == [[4, 5, 6, 7, 8, 9]]
+  expect readings_of(two_sessions) == [[0, 1]] and leftovers_of(two_sessions) == [6, 7, 8, 9]
+}
+
+test "stale pointers that agree with each other don't hide newer records" {
+  var writer = ring_after(13, capacity: 400)
+  writer.header = ring_after(each(2, 9, 10, 11), capacity: 400).header
+  expect readings_of(writer) == [[3, 4, 5, 6, 7, 8, 9, 10, 11, 12]]
+}
+
+test "records that were given up for a reservation are leftovers" {
+  var writer = ring_after(10)
+  _ = writer.reserve(event([0; 30]))
+  expect readings_of(writer) == [[6, 7, 8, 9]] and leftovers_of(writer) == [4, 5]
+}
+
+test "a tie: the tail has given up a record, and there's no head to confirm it" {
+  var writer = ring_after(10)
+  _ = writer.reserve(event([]))
+  writer.header.head = 0xffff_ffff
+  expect readings_of(writer) == [[4, 5, 6, 7, 8, 9], [5, 6, 7, 8, 9]]
+  expect leftovers_of(writer) == []
+}
+
+test "a tie: the record that joins two sessions is gone, and so are the pointers" {
+  var writer = restarted()
+  writer.store(144, [0xff; 40])
+  expect readings_of(writer) == [[1]]
+  (writer.header.head, writer.header.tail) = (0xffff_ffff, 0xffff_ffff)
+  expect readings_of(writer) == [[6, 7, 8, 9], [1]]
+}
+
+test "a tie: each of two sessions begins where the other ends" {
+  var writer = ring_after(4, capacity: 280)
+  writer.restart(0xb)
+  write_records(edit writer, 3)
+  expect readings_of(writer) == [[0, 1, 2]]
+
+  // The tail now speaks for the second session, and the head for the first.
+  writer.header.tail = 160
+  writer.header.head = 160
+  expect readings_of(writer) == [[0, 1, 2, 3], [0, 1, 2]]
+}
+
+test "an earlier session that shows through a hole isn't a rival" {
+  var writer = ring_after(10, capacity: 400)
+  earlier = copy writer.area[80..160]
+  writer.restart(0xb)
+  write_records(edit writer, 10)
+  writer.store(80, earlier)
+  (writer.header.head, writer.header.tail) = (0xffff_ffff, 0xffff_ffff)
+  expect readings_of(writer) == [[0, 1, 4, 5, 6, 7, 8, 9]] and leftovers_of(writer) == [2, 3]
+}
