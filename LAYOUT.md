@@ -26,11 +26,15 @@ reaches the end of the data area goes on at its start, even in the middle of its
 | 6 | 2 | thread |
 | 8 | 4 | session, chosen at random whenever tracing starts |
 | 12 | 4 | sequence number, from 0 in each session. It wraps at 2^32 |
-| 16 | 8 | microseconds since the session began |
+| 16 | 7 | microseconds since the session began |
+| 23 | 1 | lap: how often the head had wrapped when the record was reserved, modulo 256 |
 | 24 | | the message, which may be any bytes, padded with zeros to a multiple of 4 |
 | last | 4 | commit mark: checksum of all the record's bytes before it, with the lowest bit set |
 
 Since the begin mark covers the id and the offset, a copy of a record isn't valid anywhere else.
+
+The lap settles what sequence numbers can't: whether a record before a wide gap is from this lap or
+the last. One byte is enough, since no gap has room for the records of 256 laps.
 
 ## How a record is written
 A dump can catch a thread between any two steps, or halfway through one. Holding the ring's lock,

@@ -35,6 +35,11 @@ fn Gap.is_possible(self, capacity: Capacity) -> Bool {
   @missing * records.min_length <= @bytes <= @missing * records.largest_size(capacity)
 }
 
+// Whether less than a lap separates two records, by the writer's own count of its wraps.
+fn is_within_a_lap(older: Record, newer: Record) -> Bool {
+  newer.lap -% older.lap == if older.offset < newer.offset { 0 } else { 1 }
+}
+
 // Groups the records by session, each from oldest to newest, and returns every session's last lap.
 pub fn arrange(edit found: [Record], capacity: Capacity) -> List<Lap> {
   found.sort_by_int(record => (Int(i32.wrap(record.session)) << 32) + Int(record.sequence))
@@ -66,8 +71,7 @@ fn unwrap_sequence(edit sorted: [Record]) {
 }
 
 // Walks back from a session's newest record for as long as the lengths agree with the sequence
-// numbers and the records fit in the ring together. It goes by sequence number and not by offset,
-// since a leftover in a large gap could otherwise pass for the gap's far side.
+// numbers and the records fit in the ring together.
 fn last_lap(ordered: [Record], from: Size, to: Size, capacity: Capacity) -> Lap {
   require from < to <= ordered.size
   claim from <= result.from and result.to == to
@@ -82,7 +86,8 @@ fn last_lap(ordered: [Record], from: Size, to: Size, capacity: Capacity) -> Lap 
   while oldest > from {
     older = ordered[oldest - 1]
     gap = gap_between(older, ordered[oldest], capacity)
-    if not gap.is_possible(capacity) or size + gap.bytes + older.size() > capacity { break }
+    if not gap.is_possible(capacity) or not is_within_a_lap(older, ordered[oldest]) { break }
+    if size + gap.bytes + older.size() > capacity { break }
     size += gap.bytes + older.size()
     oldest -= 1
   }

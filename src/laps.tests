@@ -37,6 +37,26 @@ test "records from the lap before aren't in it, even in a gap with room for the 
   expect laps_of(writer) == [[10, 19]]
 }
 
+test "nor is one that lies before a gap with room for a whole lap of short records" {
+  var writer = empty_ring(1024), earlier = List<u8>()
+  for i in 0..16 {
+    if i == 8 { earlier = copy writer.area }
+    writer.write(event([0; 100]))
+  }
+
+  // Record 0 stands where 8 should, and the 384 bytes after it could have held the 11 missing.
+  writer.store(0, earlier[..128])
+  writer.store(128, [0xff; 384])
+  expect laps_of(writer) == [[12, 13, 14, 15]]
+}
+
+test "the lap count may wrap" {
+  var writer = empty_ring()
+  writer.lap = 255
+  write_records(edit writer, 10)
+  expect laps_of(writer) == [[4, 5, 6, 7, 8, 9]]
+}
+
 test "an old record that shows through an unfinished one isn't in the lap" {
   var writer = ring_after(25, capacity: 1000)
   writer.begin(writer.reserve(event([0; 100])))

@@ -29,7 +29,12 @@ fn run(load: Workload) -> History {
   for step in 0..Int(load.steps) {
     if load.restarts and rng.below(12) == 0 { writer.restart(u32(rng.below(1 << 24) * 256 + step)) }
     size = if load.same_size { 4 } else { rng.below(writer.max_message_size() + 1) }
-    event = Event { thread: u16(rng.below(4)), micros: rng.next(), message: rng.bytes(size) }
+    event = Event {
+      thread: u16(rng.below(4)),
+      micros: rng.below(1 << 56),
+      message: rng.bytes(size),
+    }
+
     slot = writer.reserve(event)
     writer.begin(slot)
     writer.fill(slot, rng.below(size + 1))
@@ -118,17 +123,18 @@ test "with no usable pointers, one session's timeline is still exact" (load: Wor
   expect_exactly(history.writer, history.held())
 }
 
-// A stale patch holds what the ring held some steps earlier.
+// A stale patch holds what the ring held some steps earlier. Sizes are in 256ths of the ring.
 type Harm = flip(u16) | zeros(u16, u8) | stale(u16, u8, u8)
 
 fn damage(edit writer: Writer, load: Workload, harm: Harm) {
   capacity = writer.area.size
   match harm {
     :flip(bit) => writer.area[Int(bit) / 8 % capacity] ^= u8(1) << (Int(bit) % 8)
-    :zeros(at, size) => writer.store(at, List.filled(size, u8(0)))
+    :zeros(at, size) => writer.store(at, List.filled(capacity * size / 256, u8(0)))
     :stale(at, size, steps) => {
-      earlier = run(Workload { ..load, steps: min(steps, load.steps) }).writer.area
-      writer.store(at, earlier[Int(at) % capacity..].first_items(size))
+      age = min(steps % 32, load.steps)
+      earlier = run(Workload { ..load, steps: load.steps - age }).writer.area
+      writer.store(at, earlier[Int(at) % capacity..].first_items(capacity * size / 256))
     }
   }
 }

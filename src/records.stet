@@ -10,6 +10,7 @@ pub const max_length = 1024
 
 pub type Offset = Int where 0 <= it < layout.max_capacity
 pub type Length = u16 where min_length <= it <= max_length
+pub type Micros = Int where 0 <= it < 1 << 56
 
 pub type State =
   | committed
@@ -24,7 +25,8 @@ pub data Record {
   thread: u16,
   session: u32,
   sequence: u32,
-  micros: u64,
+  micros: Micros,
+  lap: u8,
   state: State,
 }
 
@@ -85,7 +87,8 @@ fn parse_record(header: Header, offset: Offset, bytes: [u8]) -> Record? {
     thread: bytes.load_le16(6),
     session: bytes.load_le32(8),
     sequence: bytes.load_le32(12),
-    micros: bytes.load_le64(16),
+    micros: Int(bytes.load_le64(16) % (1 << 56)),
+    lap: bytes[23],
     state: state_of(bytes, padded_size(length)),
   }
 }

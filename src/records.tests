@@ -7,8 +7,9 @@ fn states(writer: Writer) -> List<(u32, State)> {
 
 test "a record's bytes are as LAYOUT.md gives them" {
   var writer = ring_after(1)
+  writer.lap = 9
   writer.write(event("hi".bytes))
-  fields = concat([[30, 0], [3, 0], [0xa, 0, 0, 0], [1, 0, 0, 0], [0xdc, 5, 0, 0, 0, 0, 0, 0]])
+  fields = concat([[30, 0], [3, 0], [0xa, 0, 0, 0], [1, 0, 0, 0], [0xdc, 5, 0, 0, 0, 0, 0], [9]])
   begin = crc.crc32c(0, concat([[7, 0, 0, 0], [40, 0, 0, 0], fields]))
   covered = concat([begin.le_bytes(), fields, "hi", [0, 0]])
   expect writer.area[40..72] == concat([covered, (crc.crc32c(0, covered) | 1).le_bytes()])

@@ -1,8 +1,8 @@
 // A ring's writer, as LAYOUT.md describes it, which can be stopped between its steps.
 import ./layout { Header }
-import ./records { Offset, Ring, prefix_size }
+import ./records { Micros, Offset, Ring, prefix_size }
 
-pub data Event { thread: u16, micros: u64, message: List<u8> }
+pub data Event { thread: u16, micros: Micros, message: List<u8> }
 
 // The space that was reserved for a record, and the bytes that belong there.
 pub data Slot { offset: Offset, sequence: u32, event: Event, bytes: List<u8> }
@@ -12,6 +12,7 @@ pub data Writer {
   area: List<u8>,
   session: u32,
   next_sequence: u32 = 0,
+  lap: u8 = 0,
   held: Deque<Slot> = Deque(),  // The records from the tail to the head.
   used: Int = 0,                // The bytes that they take.
 }
@@ -52,6 +53,7 @@ pub fn Writer.reserve(edit self, event: Event) -> Slot {
 
   @header.tail = u32(@held[0].offset)
   @header.head = u32((slot.offset + slot.bytes.size) % @header.capacity)
+  if @header.head < slot.offset { @lap = @lap +% 1 }
   slot
 }
 
@@ -92,7 +94,8 @@ fn Writer.encode(self, event: Event) -> List<u8> {
   bytes.put_le16(event.thread)
   bytes.put_le32(@session)
   bytes.put_le32(@next_sequence)
-  bytes.put_le64(event.micros)
+  bytes.extend(u64(event.micros).le_bytes()[..7])
+  bytes.push(@lap)
   bytes.store_le32(0, records.begin_mark(@header.id, @header.head, bytes))
   bytes.extend(event.message)
   bytes.grow_to(bytes.size.round_up(4), 0)
