@@ -1,0 +1,46 @@
+// Says what a head or a tail points to, measured against a recovered timeline.
+import ./laps { distance, end_of }
+import ./layout { Capacity, Header }
+import ./records { Record }
+import ./recovery { Votes, is_position }
+
+// The numbers are sequence numbers, apart from that of `reserving`, which is in bytes.
+pub type Verdict =
+  | confirmed
+  | reserving(Int)  // The head is past space that a writer had taken, and not yet written.
+  | impossible      // It's outside the ring, or not a multiple of 4.
+  | at_record(u32)
+  | inside_record(u32)
+  | at_no_record
+
+pub fn check_tail(header: Header, timeline: [Record], votes: Votes) -> Verdict {
+  if votes.tail { :confirmed } else { locate(header.tail, timeline, header.capacity) }
+}
+
+pub fn check_head(header: Header, timeline: [Record], votes: Votes) -> Verdict {
+  require not timeline.is_empty()
+
+  end = end_of(timeline[timeline.size - 1], header.capacity)
+  if header.head == end { return :confirmed }
+  if votes.head {
+    return :reserving(distance(end, header.head, header.capacity))
+  }
+
+  locate(header.head, timeline, header.capacity)
+}
+
+// Both pointers of a ring that was never written to are 0.
+pub fn check_unused(pointer: u32, capacity: Capacity) -> Verdict {
+  if pointer == 0 { :confirmed } else { locate(pointer, [], capacity) }
+}
+
+fn locate(pointer: u32, timeline: [Record], capacity: Capacity) -> Verdict {
+  if not is_position(pointer, capacity) { return :impossible }
+  for record in timeline {
+    depth = distance(record.offset, pointer, capacity)
+    if depth == 0 { return :at_record(record.sequence) }
+    if depth < record.size() { return :inside_record(record.sequence) }
+  }
+
+  :at_no_record
+}
