@@ -1,0 +1,166 @@
+// Writes the report on one ring. Every doubtful line has a ? in its first column.
+import ./laps { Gap }
+import ./pointers { Verdict }
+import ./records { Record, Ring, State }
+import ./recovery { Recovery, Votes }
+
+pub type Detail = full | summary
+
+// Passes on the report a line or so at a time, and returns whether anything is doubtful.
+pub fn write_ring<E>(ring: Ring, detail: Detail, add: fn([u8]) fails E) -> Bool {
+  found = recovery.recover(ring)
+  var is_doubtful = false
+  write_lines(ring, found, detail, line => {
+    if line.starts_with("?") { is_doubtful = true }
+    add(line)
+    add("\n")
+  })
+
+  is_doubtful
+}
+
+fn write_lines<E>(ring: Ring, found: Recovery, detail: Detail, print: fn(Str) fails E) {
+  header = ring.header
+  if ring.area.size < header.capacity {
+    print("? cut off: the dump ends after {ring.area.size} of the ring's bytes")
+  }
+
+  if found.readings.is_empty() {
+    print(pointer_line("tail", header.tail, pointers.check_unused(header.tail, header.capacity)))
+    print(pointer_line("head", header.head, pointers.check_unused(header.head, header.capacity)))
+    print("  no records")
+  }
+
+  count = found.readings.size
+  if count > 1 {
+    print("? AMBIGUOUS: the evidence supports {count} starting points equally. Each is shown.")
+  }
+
+  for i, reading in found.readings {
+    if count > 1 { print("? reading {i + 1} of {count}") }
+    write_reading(ring, found.timeline(reading), reading.votes, detail, print)
+  }
+
+  write_leftovers(ring, found.leftovers(), detail, print)
+}
+
+fn write_reading<E>(
+  ring: Ring,
+  timeline: [Record],
+  votes: Votes,
+  detail: Detail,
+  print: fn(Str) fails E,
+) {
+  header = ring.header
+  start = timeline[0]
+  print(
+    "  start: #{start.sequence} of session {start.session.hex(8)}, supported by {supporters(votes)}"
+  )
+  print(pointer_line("tail", header.tail, pointers.check_tail(header, timeline, votes)))
+  print(pointer_line("head", header.head, pointers.check_head(header, timeline, votes)))
+  print("  timeline: {tally(timeline)}")
+
+  var line = ""
+  for i, record in timeline {
+    if i > 0 {
+      gap = laps.gap_between(timeline[i - 1], record, header.capacity)
+      if gap.missing > 0 { print(gap_line(gap, record)) }
+    }
+
+    is_committed = record.state is :committed
+    if is_committed and detail is :summary { continue }
+    format_record(edit line, if is_committed { ' ' } else { '?' }, ring, record)
+    print(line)
+  }
+}
+
+// An undamaged ring may have leftovers, so they don't count as doubt, and have a mark of their own.
+fn write_leftovers<E>(ring: Ring, leftovers: [Record], detail: Detail, print: fn(Str) fails E) {
+  var line = ""
+  for group in leftovers.chunks_by(record => record.session) {
+    print(
+      "~ leftovers of session {group[0].session.hex(8)}, not in the current lap: {tally(group)}"
+    )
+    if detail is :summary { continue }
+    for record in group {
+      format_record(edit line, '~', ring, record)
+      print(line)
+    }
+  }
+}
+
+fn supporters(votes: Votes) -> Str {
+  match (votes.tail, votes.head, votes.records) {
+    (true, true, true) => "the tail, the head and the records"
+    (true, true, false) => "the tail and the head"
+    (true, false, true) => "the tail and the records"
+    (false, true, true) => "the head and the records"
+    (true, false, false) => "the tail alone"
+    (false, true, false) => "the head alone"
+    (false, false, true) => "the records alone"
+    (false, false, false) => "nothing but its being the oldest of its lap"
+  }
+}
+
+fn pointer_line(name: Str, pointer: u32, verdict: Verdict) -> Text {
+  finding = match verdict {
+    :confirmed => return "  {name} 0x{pointer.hex(8)}: confirmed"
+    :reserving(size) => "{size} bytes were reserved for a record that is unwritten or lost"
+    :impossible => "wrong: no record can begin there"
+    :at_record(sequence) => "wrong: it points to #{sequence}"
+    :inside_record(sequence) => "wrong: it points inside #{sequence}"
+    :at_no_record => "unconfirmed: it is wrong, or records at that end of the timeline are lost"
+  }
+
+  "? {name} 0x{pointer.hex(8)}: {finding}"
+}
+
+fn gap_line(gap: Gap, next: Record) -> Text {
+  last = next.sequence -% 1
+  first = next.sequence -% u32(gap.missing)
+  lost = if gap.missing == 1 { "#{last} is" } else { "#{first} to #{last} are" }
+  "?   gap of {gap.bytes} bytes: {lost} lost"
+}
+
+fn tally(group: [Record]) -> Text {
+  State.all
+    .filter_map(state => {
+      count = group.count(record => record.state == state)
+      if count > 0 { "{count} {state.name.replace("_", " ")}" } else { none }
+    })
+    .join(", ")
+}
+
+table warning(state: State) -> Str {
+  :committed  => ""
+  :unfinished => "UNFINISHED, raw bytes "
+  :corrupt    => "CORRUPT, raw bytes "
+  :cut_off    => "CUT OFF, raw bytes "
+}
+
+// Replaces `line`, whose memory is reused from one record to the next.
+fn format_record(edit line: Text, mark: Char, ring: Ring, record: Record) {
+  line.clear()
+  line.add("{mark}   0x{record.offset.hex(8)}  #{record.sequence}  ")
+  line.add("{record.micros / 1_000_000}.{(record.micros % 1_000_000).zero_pad(6)}s  ")
+  line.add("thread {record.thread}  {warning(record.state)}")
+  add_quoted(edit line, ring.message(record))
+  if record.offset + record.size() > ring.header.capacity { line.add("  (wraps)") }
+}
+
+const plain = ascii_set_where(c => c is ' '..='~' and c != '"' and c != '\\')
+
+// Escapes all but printable ASCII, so that a dump can't forge a line or control the terminal.
+pub fn add_quoted(edit line: Text, bytes: [u8]) {
+  line.push('"')
+  var rest = bytes
+  loop {
+    run = rest.span(plain)
+    line.add(run)
+    if run.size == rest.size { break }
+    line.add("\\x{rest[run.size].hex(2)}")
+    rest = rest[run.size + 1..]
+  }
+
+  line.push('"')
+}

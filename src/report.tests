@@ -1,0 +1,115 @@
+import ./samples { empty_ring, event, ring_after, write_records }
+import ./writer { Writer }
+
+fn report_on(ring: Ring, detail: Detail = :full) -> Text {
+  var bytes = List<u8>()
+  is_doubtful = write_ring(ring, detail, piece => bytes.extend(piece))
+  text = bytes.into_text() else panic("a report is text")
+  expect is_doubtful == text.lines().any(line => line.starts_with("?"))
+  text.trim_suffix("\n")
+}
+
+test "an undamaged ring" {
+  expect report_on(ring_after(7).ring()) == """
+      start: #1 of session 0000000a, supported by the tail, the head and the records
+      tail 0x00000028: confirmed
+      head 0x00000018: confirmed
+      timeline: 6 committed
+        0x00000028  #1  0.001500s  thread 3  "message 0001"
+        0x00000050  #2  0.001500s  thread 3  "message 0002"
+        0x00000078  #3  0.001500s  thread 3  "message 0003"
+        0x000000a0  #4  0.001500s  thread 3  "message 0004"
+        0x000000c8  #5  0.001500s  thread 3  "message 0005"
+        0x000000f0  #6  0.001500s  thread 3  "message 0006"  (wraps)
+    """
+}
+
+test "an empty ring, and one whose records are all gone" {
+  expect report_on(empty_ring().ring())
+    == "  tail 0x00000000: confirmed\n  head 0x00000000: confirmed\n  no records"
+
+  var writer = ring_after(2)
+  writer.store(0, [0; 80])
+  expect report_on(writer.ring()).contains("\n? head 0x00000050: unconfirmed: ")
+}
+
+fn damaged_ring() -> Writer {
+  var writer = ring_after(5)
+  slot = writer.reserve(event("open".bytes))
+  writer.begin(slot)
+  writer.fill(slot, 2)
+  writer.store(40, [0xff; 80])
+  writer.area[120 + 24] = 'M'
+  writer.header.tail = 164
+  writer
+}
+
+test "each doubtful part is marked" {
+  expect report_on(damaged_ring().ring()) == """
+      start: #0 of session 0000000a, supported by the head and the records
+    ? tail 0x000000a4: wrong: it points inside #4
+      head 0x000000e8: confirmed
+      timeline: 2 committed, 1 unfinished, 1 corrupt
+        0x00000000  #0  0.001500s  thread 3  "message 0000"
+    ?   gap of 80 bytes: #1 to #2 are lost
+    ?   0x00000078  #3  0.001500s  thread 3  CORRUPT, raw bytes "Message 0003"
+        0x000000a0  #4  0.001500s  thread 3  "message 0004"
+    ?   0x000000c8  #5  0.001500s  thread 3  UNFINISHED, raw bytes "op\\x00\\x00"
+    """
+}
+
+test "a summary leaves out the committed records and nothing else" {
+  writer = damaged_ring()
+  full = report_on(writer.ring())
+  expect report_on(writer.ring(), :summary).lines()
+    == full.lines().filter(line => not line.starts_with("    0x"))
+}
+
+test "a reservation, and the leftover that it displaced" {
+  var writer = ring_after(6)
+  _ = writer.reserve(event([]))
+  text = report_on(writer.ring())
+  expect text.contains("\n? head 0x0000000c: 28 bytes were reserved for a record that is unwritten")
+  expect text.ends_with("""
+    ~ leftovers of session 0000000a, not in the current lap: 1 committed
+    ~   0x00000000  #0  0.001500s  thread 3  "message 0000"
+    """)
+}
+
+test "a ring that the dump cuts off" {
+  writer = ring_after(2)
+  text = report_on(Ring { header: writer.header, area: writer.area[..68] })
+  expect text.starts_with("? cut off: the dump ends after 68 of the ring's bytes\n")
+  expect text.ends_with("\n?   0x00000028  #1  0.001500s  thread 3  CUT OFF, raw bytes \"mess\"")
+}
+
+test "a tie is announced, and both readings are shown" {
+  var writer = ring_after(1)
+  writer.restart(0xb)
+  write_records(edit writer, 2)
+  writer.store(40, [0; 40])
+  writer.header.tail = 0
+  expect report_on(writer.ring()) == """
+    ? AMBIGUOUS: the evidence supports 2 starting points equally. Each is shown.
+    ? reading 1 of 2
+      start: #0 of session 0000000a, supported by the tail and the records
+      tail 0x00000000: confirmed
+    ? head 0x00000078: unconfirmed: it is wrong, or records at that end of the timeline are lost
+      timeline: 1 committed
+        0x00000000  #0  0.001500s  thread 3  "message 0000"
+    ? reading 2 of 2
+      start: #1 of session 0000000b, supported by the head and the records
+    ? tail 0x00000000: unconfirmed: it is wrong, or records at that end of the timeline are lost
+      head 0x00000078: confirmed
+      timeline: 1 committed
+        0x00000050  #1  0.001500s  thread 3  "message 0001"
+    """
+}
+
+test "a message can't forge a line or control the terminal" (message: List<u8>) {
+  var line = ""
+  add_quoted(edit line, message)
+  expect line.bytes.all(byte => 0x20 <= byte < 0x7f) and line.count("\"") == 2
+  expect line.replace("%", "%25").replace("\\x", "%").bytes.percent_decode()
+    == concat(["\"", message, "\""])
+}
