@@ -27,7 +27,7 @@ reaches the end of the data area goes on at its start, even in the middle of its
 | 8 | 4 | session, chosen at random whenever tracing starts |
 | 12 | 4 | sequence number, from 0 in each session. It wraps at 2^32 |
 | 16 | 7 | microseconds since the session began |
-| 23 | 1 | lap: how often the head had wrapped when the record was reserved, modulo 256 |
+| 23 | 1 | lap: how often the head had wrapped in this session before the record, modulo 256 |
 | 24 | | the message, which may be any bytes, padded with zeros to a multiple of 4 |
 | last | 4 | commit mark: checksum of all the record's bytes before it, with the lowest bit set |
 

@@ -12,13 +12,27 @@ pub data Reading { from: Size, to: Size, votes: Votes } where from < to
 
 // `records` has every record that was found, by session and then from oldest to newest. There's
 // no reading if there are no records, and more than one if the evidence is tied.
-pub data Recovery { records: List<Record>, readings: List<Reading> }
+pub data Recovery {
+  records: List<Record>,
+  readings: List<Reading>,
+  outvoted_session: u32?,  // The session that the records favor, if the pointers chose another.
+}
 
 pub fn recover(ring: Ring) -> Recovery {
   var found = ring.survey()
   last_laps = laps.arrange(edit found, ring.header.capacity)
-  readings = best_supported(candidates(ring.header, found, last_laps))
-  Recovery { records: found, readings }
+  all = candidates(ring.header, found, last_laps)
+  readings = best_supported(all)
+
+  chosen = Set.of(readings.map(reading => found[reading.from].session))
+  favored = all.filter(reading => reading.votes.records).map(reading => found[reading.from].session)
+  outvoted_session = if favored.any(session => chosen.has(session)) {
+    none
+  } else {
+    favored.first()
+  }
+
+  Recovery { records: found, readings, outvoted_session }
 }
 
 pub fn Recovery.timeline(self, reading: Reading) -> [Record] { @records[reading.from..reading.to] }

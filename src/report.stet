@@ -31,6 +31,10 @@ fn write_lines<E>(ring: Ring, found: Recovery, detail: Detail, print: fn(Str) fa
     print("  no records")
   }
 
+  if found.outvoted_session is some(session) {
+    print("? disputed: if the pointers are stale, session {session.hex(8)} is the current one")
+  }
+
   count = found.readings.size
   if count > 1 {
     print("? AMBIGUOUS: the evidence supports {count} starting points equally. Each is shown.")

@@ -83,6 +83,18 @@ test "a ring that the dump cuts off" {
   expect text.ends_with("\n?   0x00000028  #1  0.001500s  thread 3  CUT OFF, raw bytes \"mess\"")
 }
 
+test "pointers from before a restart don't pass off the later session as old" {
+  var writer = ring_after(2)
+  stale = copy writer.header
+  writer.restart(0xb)
+  write_records(edit writer, 2)
+  expect not report_on(writer.ring()).contains("?")
+
+  writer.header = stale
+  expect report_on(writer.ring())
+    .starts_with("? disputed: if the pointers are stale, session 0000000b is the current one\n")
+}
+
 test "a tie is announced, and both readings are shown" {
   var writer = ring_after(1)
   writer.restart(0xb)

@@ -34,6 +34,7 @@ pub fn Writer.max_message_size(self) -> Int {
 pub fn Writer.restart(edit self, session: u32) {
   @session = session
   @next_sequence = 0
+  @lap = 0
   @held = Deque()
   @used = 0
 }
