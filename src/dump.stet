@@ -1,38 +1,91 @@
 // Finds the rings in a dump, reading it once from start to end and holding one ring at a time.
 import io
 import ./layout { Header, header_size, magic }
-import ./records { Ring }
+import ./records { Record, Ring }
+import ./recovery
 import ./report { Detail }
 
 pub data Totals { rings: Int = 0, doubtful: Int = 0, unreadable: Int = 0 }
 
 pub fn Totals.is_clean(self) -> Bool { @rings > 0 and @doubtful == 0 and @unreadable == 0 }
 
+// A ring's memory may have been reused for others, so the search goes on inside it. Each ring costs
+// its whole capacity to read, so without this limit a pile of headers would take quadratic time.
+const max_overlap = 16
+
+// A ring that the search is still inside. `quoted` has the places where one of its committed
+// messages holds the magic, which aren't rings. All positions are in the dump.
+type Enclosing { number: Int, end: Int, quoted: Set<Int> }
+
+type Scanner { detail: Detail, totals: Totals = Totals {}, enclosing: List<Enclosing> = [] }
+
 // Passes the report on the whole dump to `add`.
 pub fn scan(take input: io.Reader, detail: Detail, add: fn([u8]) fails io.Error) -> Totals {
-  var totals = Totals {}
+  var scanner = Scanner { detail }
   while skip_to_magic(edit input) {
-    at = input.position()
-    _ = input.fill(header_size)
-    if layout.parse_header(input.buffered()) is some(header) {
-      _ = input.fill(header_size + header.capacity)
-      ring = Ring { header, area: input.buffered()[header_size..].first_items(header.capacity) }
-      totals.rings += 1
-      add(title(totals.rings, at, header))
-      if report.write_ring(ring, detail, add) { totals.doubtful += 1 }
-      add("\n")
-    } else {
-      totals.unreadable += 1
-      add("? not read: the ring header at 0x{at.hex(8)} is damaged or cut off\n\n")
-    }
-
-    // The search goes on inside the ring, since its memory may have been reused for another.
+    scanner.visit(edit input, add)
     input.skip(magic.size)
   }
 
+  totals = scanner.totals
   add("{input.position()} bytes scanned: {totals.rings.with_noun("ring", "rings")}, ")
   add("{totals.doubtful} with doubtful parts, {totals.unreadable} more not read\n")
   totals
+}
+
+// Reports on what begins with the magic at the input's position, and leaves that where it is.
+fn Scanner.visit(edit self, edit input: io.Reader, add: fn([u8]) fails io.Error) {
+  at = input.position()
+  @enclosing.retain(outer => outer.end > at)
+  if @enclosing.any(outer => outer.quoted.has(at)) { return }
+
+  _ = input.fill(header_size)
+  header =
+    layout.parse_header(input.buffered()) else return @pass_over(at, "is damaged or cut off", add)
+
+  if @enclosing.size >= max_overlap {
+    return @pass_over(at, "lies inside {max_overlap} other rings", add)
+  }
+
+  _ = input.fill(header_size + header.capacity)
+  ring = Ring { header, area: input.buffered()[header_size..].first_items(header.capacity) }
+  @read_ring(at, ring, add)
+}
+
+fn Scanner.pass_over(edit self, at: Int, reason: Str, add: fn([u8]) fails io.Error) {
+  @totals.unreadable += 1
+  add("? not read: the ring header at 0x{at.hex(8)} {reason}\n\n")
+}
+
+fn Scanner.read_ring(edit self, at: Int, ring: Ring, add: fn([u8]) fails io.Error) {
+  @totals.rings += 1
+  add(title(@totals.rings, at, ring.header))
+  if @enclosing.last() is some(outer) { add("  lies inside ring {outer.number}\n") }
+
+  found = recovery.recover(ring)
+  if report.write_ring(ring, found, @detail, add) { @totals.doubtful += 1 }
+  add("\n")
+
+  area_at = at + header_size
+  @enclosing.push(Enclosing {
+    number: @totals.rings,
+    end: area_at + ring.header.capacity,
+    quoted: Set.of(quoted_magic(ring, found.records).map(offset => area_at + offset)),
+  })
+}
+
+// The offsets in a ring at which a committed message holds the magic.
+fn quoted_magic(ring: Ring, found: [Record]) -> List<Int> {
+  var offsets = List<Int>()
+  if not ring.area.contains(magic) { return offsets }
+  for record in found {
+    if record.state is not :committed { continue }
+    for at in ring.message(record).find_all_bytes(magic) {
+      offsets.push((record.offset + records.prefix_size + at) % ring.header.capacity)
+    }
+  }
+
+  offsets
 }
 
 // Returns false if the input ends first.

@@ -1,6 +1,6 @@
 // These tests run the real main on a simulated machine.
 import server/scenarios { CommandResult, run_command, write_file }
-import ./samples { ring_after }
+import ./samples { empty_ring, event, ring_after }
 
 fn with_tool(scene: fn()) { scenarios.run(main, autostart: false, scene) }
 
@@ -63,6 +63,38 @@ test "a dump that ends anywhere inside a ring is doubtful" with scenarios {
       result = run_command("scan -", input: image[..size])
       expect result.exit_code == 1 and result.stdout.contains("{size} bytes scanned")
     }
+  })
+}
+
+test "a ring header in a committed message isn't a ring, even after the wrap" with scenarios {
+  var writer = empty_ring(1024)
+  writer.header.head = each(0, 1000)
+  writer.write(event(ring_after(1).image()[..100]))
+  with_tool(() => {
+    result = run_command("scan -", input: writer.image())
+    expect result.exit_code == 0 and result.stdout.contains("scanned: 1 ring,")
+  })
+}
+
+test "a ring in the memory of an earlier one is found, and so are both rings' records"
+    with scenarios {
+  var outer = ring_after(25, capacity: 1000)
+  outer.store(100, ring_after(2).image())
+  with_tool(() => {
+    report = run_command("scan -", input: outer.image()).stdout
+    expect report.contains("timeline: 17 committed\n") and report.contains("#2 to #9 are lost")
+    expect report.contains("ring 2 \"test\" at 0x00000090, 256 bytes\n  lies inside ring 1\n")
+    expect report.contains("timeline: 2 committed\n")
+  })
+}
+
+test "a pile of headers is read only so deep, and the rest are listed" with scenarios {
+  header = empty_ring(4096).header.encode()
+  pile = List.filled(20, header).join([]) + zeros(4096) + ring_after(1).image()
+  with_tool(() => {
+    report = run_command("scan -", input: pile).stdout
+    expect report.count("lies inside 16 other rings") == 4 and report.contains("message 0000")
+    expect report.ends_with("17 rings, 0 with doubtful parts, 4 more not read\n")
   })
 }
 

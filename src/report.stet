@@ -7,8 +7,7 @@ import ./recovery { Recovery, Votes }
 pub type Detail = full | summary
 
 // Passes on the report a line or so at a time, and returns whether anything is doubtful.
-pub fn write_ring<E>(ring: Ring, detail: Detail, add: fn([u8]) fails E) -> Bool {
-  found = recovery.recover(ring)
+pub fn write_ring<E>(ring: Ring, found: Recovery, detail: Detail, add: fn([u8]) fails E) -> Bool {
   var is_doubtful = false
   write_lines(ring, found, detail, line => {
     if line.starts_with("?") { is_doubtful = true }

@@ -3,7 +3,7 @@ import ./writer { Writer }
 
 fn report_on(ring: Ring, detail: Detail = :full) -> Text {
   var bytes = List<u8>()
-  is_doubtful = write_ring(ring, detail, piece => bytes.extend(piece))
+  is_doubtful = write_ring(ring, recovery.recover(ring), detail, piece => bytes.extend(piece))
   text = bytes.into_text() else panic("a report is text")
   expect is_doubtful == text.lines().any(line => line.starts_with("?"))
   text.trim_suffix("\n")
