@@ -7,13 +7,15 @@ pub data Event { thread: u16, micros: Micros, message: List<u8> }
 // The space that was reserved for a record, and the bytes that belong there.
 pub data Slot { offset: Offset, sequence: u32, event: Event, bytes: List<u8> }
 
+pub data Held { offset: Offset, size: Int, sequence: u32 }
+
 pub data Writer {
   header: Header,
   area: List<u8>,
   session: u32,
   next_sequence: u32 = 0,
   lap: u8 = 0,
-  held: Deque<Slot> = Deque(),  // The records from the tail to the head.
+  held: Deque<Held> = Deque(),  // The records from the tail to the head.
   used: Int = 0,                // The bytes that they take.
 }
 
@@ -45,11 +47,11 @@ pub fn Writer.reserve(edit self, event: Event) -> Slot {
 
   slot = Slot { offset: @header.head, sequence: @next_sequence, event, bytes: @encode(event) }
   @next_sequence = @next_sequence +% 1
-  @held.push_back(slot)
+  @held.push_back(Held { offset: slot.offset, size: slot.bytes.size, sequence: slot.sequence })
   @used += slot.bytes.size
   while @used > @header.capacity {
     oldest = @held.pop_front() else panic("one record can't overfill a ring")
-    @used -= oldest.bytes.size
+    @used -= oldest.size
   }
 
   @header.tail = u32(@held[0].offset)

@@ -1,0 +1,44 @@
+import ./records { Ring }
+import ./recovery
+import ./report
+
+type Words = Int where 64 <= it <= 600
+
+// Reads an example as a scan would, and returns the starts that it finds and its report.
+fn solve(example: Example) -> (Set<Start>, Text) {
+  header = layout.parse_header(example.image) else panic("the header is never damaged")
+  ring = Ring { header, area: example.image[layout.header_size..] }
+  found = recovery.recover(ring)
+  firsts = found.readings.map(reading => found.records[reading.from])
+
+  var text = List<u8>()
+  _ = report.write_ring(ring, found, :summary, piece => text.extend(piece))
+  starts = Set.of(firsts.map(first => Start { session: first.session, sequence: first.sequence }))
+  (starts, text.utf8_lossy())
+}
+
+// What the report has to say about each kind of damage.
+table symptom(damage: Damage) -> Str {
+  :undamaged      => "the tail, the head and the records"
+  :mid_write      => "committed, 2 unfinished\n"
+  :reservation    => "bytes were reserved"
+  :wrong_tail     => "? tail"
+  :wrong_head     => "? head"
+  :lost_pointers  => "the records alone"
+  :stale_pointers => "? head"
+  :stale_page     => "?   gap of"
+  :overwritten    => "? tail"
+  :flipped_bit    => "committed, 1 corrupt\n"
+  :restart        => "~ leftovers"
+  :tie            => "? AMBIGUOUS"
+}
+
+test "the reader finds each example's answer, and its damage" (seed: u64, words: Words) {
+  for damage in Damage.all {
+    example = make(seed, words * 4, damage)
+    (starts, text) = solve(example)
+    expect starts == Set.of(example.starts)
+    expect text.contains(symptom(damage))
+    expect text.lines().any(line => line.starts_with("?")) == (damage is not :undamaged | :restart)
+  }
+}
