@@ -3,16 +3,29 @@
 import cli
 import io
 import ./dump
+import ./exercise { Plan }
+import ./layout { Capacity }
+import ./practice { Damage }
 
 // Recovers trace records from the rings in a memory dump.
 type Command =
-  | scan(dump: cli.FileOrDash, Scan)  // print each ring's timeline. DUMP may be - for a pipe
+  | scan(dump: cli.FileOrDash, Scan)    // print each ring's timeline. DUMP may be - for a pipe
+  | generate(dump: cli.File, Generate)  // make a new practice dump, and print its answer key
 
 data Scan {
   summary: Bool,  // leave out the committed records and the leftovers
 }
 
+data Generate {
+  damage: List<Damage>,       // give the rings these kinds of damage in turn, and not random ones
+  rings: Size?,               // make N rings (default: one for each --damage, or else 3)
+  capacity: Capacity = 1024,  // give each ring N bytes for records
+  gap: Size = 4096,           // put N bytes of other memory around each ring
+  seed: u64?,                 // make the same dump as an earlier run with this seed
+}
+
 Command is cli.Cli
+Generate is cli.Cli { damage as "--damage" }
 Scan is cli.Cli { summary as "-s --summary" }
 
 fn scan(file: cli.FileOrDash, options: Scan) -> u8 {
@@ -25,10 +38,30 @@ fn scan(file: cli.FileOrDash, options: Scan) -> u8 {
   if is_clean { 0 } else { 1 }
 }
 
+fn generate(path: Path, options: Generate) -> u8 {
+  plan = Plan {
+    seed: options.seed else u64(Random.below(1_000_000_000)),
+    rings: options.rings else if options.damage.is_empty() { 3 } else { options.damage.size },
+    capacity: options.capacity,
+    gap: options.gap,
+    damages: options.damage,
+  }
+
+  // This fails if the name is taken, so a slip at the keyboard can't destroy a customer's dump.
+  var file = io.create_new(path, replacing: none)
+  key = exercise.write_dump(plan, piece => file.add(piece)) catch e {
+    return io.report(2, "ringread: the practice dump is incomplete: {e}")
+  }
+
+  io.write_stdout(key)
+  0
+}
+
 fn main() -> u8 {
   command = cli.read<Command>("ringread") catch e { return cli.report(e) }
   match command {
     :scan(file, options) => scan(file, options)
+    :generate(file, options) => generate(file.path(), options)
   } catch e {
     io.report(2, "ringread: {e}")
   }
