@@ -22,6 +22,17 @@ printf 'no rings here' > dump
 expect_exit 1 "$PROGRAM" scan dump
 expect_text out '13 bytes scanned: 0 rings'
 
+expect_exit 0 "$PROGRAM" generate clean --damage undamaged --damage restart --seed 1
+expect_exit 0 "$PROGRAM" scan clean
+mv out from_file
+cat clean | "$PROGRAM" scan - | diff from_file -
+
+expect_exit 0 "$PROGRAM" generate tied --damage tie --seed 1
+expect_exit 1 "$PROGRAM" scan tied
+expect_text out AMBIGUOUS
+
+expect_exit 2 "$PROGRAM" generate tied
+
 expect_exit 2 "$PROGRAM" scan missing
 expect_text err 'no such file or folder'
 
