@@ -77,9 +77,10 @@ fn last_lap(ordered: [Record], from: Size, to: Size, capacity: Capacity) -> Lap 
   claim from <= result.from and result.to == to
 
   // Neighbors in a lap have consecutive numbers if they touch, and otherwise have room between
-  // them for every record that's missing.
+  // them for every record that's missing. They're never a lap or more apart.
   claim every i in result.from + 1..to {
     gap_between(ordered[i - 1], ordered[i], capacity).is_possible(capacity)
+      and is_within_a_lap(ordered[i - 1], ordered[i])
   }
 
   var oldest = to - 1, size = ordered[oldest].size()

@@ -29,6 +29,9 @@ Generate is cli.Cli { damage as "--damage" }
 Scan is cli.Cli { summary as "-s --summary" }
 
 fn scan(file: cli.FileOrDash, options: Scan) -> u8 {
+  // A scan never changes a file.
+  claim never uses files except [files.read]
+
   var is_clean = false
   io.with_stdout(add => {
     input = io.reader_or_stdin(file.path())
@@ -39,6 +42,9 @@ fn scan(file: cli.FileOrDash, options: Scan) -> u8 {
 }
 
 fn generate(path: Path, options: Generate) -> u8 {
+  // It only adds to a file that it has just made, so it can't destroy a real dump.
+  claim never uses files except [io.create_new, io.File.add]
+
   plan = Plan {
     seed: options.seed else u64(Random.below(1_000_000_000)),
     rings: options.rings else if options.damage.is_empty() { 3 } else { options.damage.size },
@@ -47,7 +53,6 @@ fn generate(path: Path, options: Generate) -> u8 {
     damages: options.damage,
   }
 
-  // This fails if the name is taken, so a slip at the keyboard can't destroy a customer's dump.
   var file = io.create_new(path, replacing: none)
   key = exercise.write_dump(plan, piece => file.add(piece)) catch e {
     return io.report(2, "ringread: the practice dump is incomplete: {e}")
