@@ -15,3 +15,17 @@
 5. A record from an older lap is never mixed in among the current ones.
 6. No dump, however damaged or large, crashes or hangs the command, and it's read only once.
 7. Making a practice dump never destroys a real one.
+
+## Other rules
+- Intact records that the tail has passed stay in the timeline, unless the head confirms that they
+  were given up for a reservation. Then they're leftovers. If the head can't say, it's a tie.
+- If both pointers choose a session that another seems to follow, they win, and the report marks
+  the ring `disputed`. It can't tell that from a session that happens to end where an old one began.
+- Leftovers alone don't make a ring doubtful, since an undamaged ring has them after a restart.
+- A ring whose id, capacity or name is damaged is listed as not read, as is any other `TRCRING1` in
+  the dump. One that's inside a committed message is ignored.
+- A ring inside another's memory is read too. One that's inside 16 others is only listed, so that a
+  pile of headers can't take quadratic time. To read it, pipe in the dump from its offset.
+- A ring that the end of the dump cuts off is read as far as it goes.
+- Bytes of a message that aren't printable ASCII, and `"` and `\`, are printed as `\xNN`.
+- If `generate` fails partway, it says so, leaves the incomplete file and prints no answer key.

@@ -13,7 +13,7 @@ type Command =
   | generate(dump: cli.File, Generate)  // make a new practice dump, and print its answer key
 
 data Scan {
-  summary: Bool,  // leave out the committed records and the leftovers
+  summary: Bool,  // leave out the committed records, and only count the leftovers
 }
 
 data Generate {
