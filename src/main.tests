@@ -77,6 +77,46 @@ test "a ring header in a committed message isn't a ring, even after the wrap" wi
   })
 }
 
+// Only a commit mark shows that these bytes are a message. They may be a ring that took its memory.
+test "a ring header in a message that isn't committed is reported" with scenarios {
+  var writer = empty_ring(2048)
+  writer.header.head = each(0, 2024)
+  slot = writer.reserve(event(ring_after(1).image()))
+  writer.begin(slot)
+  writer.fill(slot, slot.event.message.size)
+  state = each("UNFINISHED", "CORRUPT", "CUT OFF")
+  if state == "CORRUPT" {
+    writer.store(slot.offset + slot.bytes.size - 4, [2, 0, 0, 0])
+  }
+
+  if state == "CUT OFF" and slot.offset > 0 { return }  // The dump would end before the record.
+
+  inner_at = 44 + (slot.offset + 24) % 2048
+  image = writer.image()
+  with_tool(() => {
+    size = if state == "CUT OFF" { inner_at + 300 } else { image.size }
+    report = run_command("scan -", input: image[..size]).stdout
+    expect report.contains("thread 3  {state}, raw bytes \"TRCRING1")
+    expect report.contains("at 0x{inner_at.hex(8)}, 256 bytes\n  lies inside ring 1\n")
+    expect report.contains("thread 3  \"message 0000\"\n")
+    expect report.ends_with("2 rings, 1 with doubtful parts, 0 more not read\n")
+  })
+}
+
+test "a quoted header hides no other, in the same ring or the next" with scenarios {
+  inner = ring_after(1).image()
+  var writer = empty_ring(2048)
+  writer.write(event(inner[..44] + inner[..44]))
+  writer.store(1000, inner)
+  with_tool(() => {
+    report = run_command("scan -", input: writer.image() + zeros(24) + inner).stdout
+    titles = report.lines().filter(line => line.starts_with("ring "))
+    expect titles.map(title => title.cut_text(" at ").1 else "")
+      == ["0x00000000, 2048 bytes", "0x00000414, 256 bytes", "0x00000844, 256 bytes"]
+    expect report.count("lies inside") == 1
+  })
+}
+
 test "a ring in the memory of an earlier one is found, and so are both rings' records"
     with scenarios {
   var outer = ring_after(25, capacity: 1000)
