@@ -95,3 +95,16 @@ fn last_lap(ordered: [Record], from: Size, to: Size, capacity: Capacity) -> Lap 
 
   Lap { from: oldest, to, size }
 }
+
+// For each lap, whether another session's first record lies just where it ends.
+pub fn are_followed(ordered: [Record], last_laps: [Lap], capacity: Capacity) -> List<Bool> {
+  var first_records = Map<Int, u32>()
+  for record in ordered {
+    if record.sequence == 0 { first_records[record.offset] = record.session }
+  }
+
+  last_laps.map(lap => {
+    newest = ordered[lap.to - 1]
+    first_records.get(end_of(newest, capacity)) is some(session) and session != newest.session
+  })
+}

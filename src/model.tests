@@ -1,6 +1,6 @@
 // Runs several threads against one ring, freezes it, and compares what's recovered with a plain
 // account of what they wrote. The account comes from LAYOUT.md, and uses none of the reader's code.
-import random
+import random { Rng }
 import ./records { Record, State }
 import ./recovery { recover }
 import ./samples { empty_ring }
@@ -11,8 +11,21 @@ data Written {
   sequence: u32,
   offset: Int,
   size: Int,
+  bytes: List<u8>,  // As they are once it's committed.
   event: Event,
-  is_committed: Bool,
+  state: State,
+}
+
+fn Written.new(writer: Writer, slot: Slot) -> Written {
+  Written {
+    session: writer.session,
+    sequence: slot.sequence,
+    offset: slot.offset,
+    size: 28 + slot.event.message.size.round_up(4),
+    bytes: slot.bytes,
+    event: slot.event,
+    state: :unfinished,
+  }
 }
 
 // `log` has every record that was ever begun, in order.
@@ -20,40 +33,45 @@ data History { writer: Writer, log: List<Written> }
 
 type Words = Int where 64 <= it <= 400
 
-// With `same_size`, records of different laps and sessions line up, which invites coincidences.
-data Workload { seed: u32, words: Words, steps: u8, same_size: Bool, restarts: Bool }
+// With one or two sizes, records of different laps and sessions line up, which invites
+// coincidences.
+type Sizes = one | two | any_size
+
+// With `stalls`, many threads never write their messages, so older records show through them.
+data Workload { seed: u32, words: Words, steps: u8, sizes: Sizes, restarts: Bool, stalls: Bool }
+
+fn random_event(edit rng: Rng, sizes: Sizes, writer: Writer) -> Event {
+  size = match sizes {
+    :one => 4
+    :two => if rng.chance(0.5) { 4 } else { 36 }
+    :any_size => rng.below(writer.max_message_size() + 1)
+  }
+
+  Event { thread: u16(rng.below(4)), micros: rng.below(1 << 56), message: rng.bytes(size) }
+}
 
 fn run(load: Workload) -> History {
   var rng = random.new(load.seed), writer = empty_ring(load.words * 4)
   var log = List<Written>(), open = List<(Int, Slot)>()
   for step in 0..Int(load.steps) {
     if load.restarts and rng.below(12) == 0 { writer.restart(u32(rng.below(1 << 24) * 256 + step)) }
-    size = if load.same_size { 4 } else { rng.below(writer.max_message_size() + 1) }
-    event = Event {
-      thread: u16(rng.below(4)),
-      micros: rng.below(1 << 56),
-      message: rng.bytes(size),
-    }
-
+    event = random_event(edit rng, load.sizes, writer)
+    size = event.message.size
     slot = writer.reserve(event)
     writer.begin(slot)
-    writer.fill(slot, rng.below(size + 1))
-    open.push((log.size, slot))
-    log.push(Written {
-      session: writer.session,
-      sequence: slot.sequence,
-      offset: slot.offset,
-      size: 28 + size.round_up(4),
-      event,
-      is_committed: false,
-    })
+    if not (load.stalls and rng.chance(0.5)) {
+      writer.fill(slot, rng.below(size + 1))
+      open.push((log.size, slot))
+    }
+
+    log.push(Written(writer, slot))
 
     // Threads finish in any order. One that has been overtaken never does, as that would be damage.
     open.retain(((index, _)) => log[index..].sum(entry => entry.size) <= writer.area.size)
     while not open.is_empty() and rng.below(3) > 0 {
       (index, finished) = open.swap_remove(rng.below(open.size))
       writer.commit(finished)
-      log[index].is_committed = true
+      log[index].state = :committed
     }
   }
 
@@ -80,9 +98,9 @@ fn expect_exactly(writer: Writer, held: [Written]) {
     expect timeline.size == held.size
     for i, record in timeline {
       expect held[i].matches(record)
-      expect record.state == if held[i].is_committed { State.committed } else { State.unfinished }
+      expect record.state == held[i].state
       expect (record.thread, record.micros) == (held[i].event.thread, held[i].event.micros)
-      if held[i].is_committed { expect ring.message(record) == held[i].event.message }
+      if held[i].state is :committed { expect ring.message(record) == held[i].event.message }
     }
   }
 }
@@ -92,16 +110,107 @@ test "an undamaged ring yields exactly what it holds, in order" (load: Workload)
   expect_exactly(history.writer, history.held())
 }
 
-test "so does one that's frozen just after a reservation" (load: Workload, size: u8) {
-  var history = run(load)
-  message = List.filled(Int(size) % (history.writer.max_message_size() + 1), u8(0))
-  var held = history.held()
-  while held.sum(entry => entry.size) + 28 + message.size.round_up(4) > load.words * 4 {
-    _ = held.remove(0)
+// How far the thread that holds the lock has got. The first 24 bytes may go in from either end.
+type Progress = tail_moved | head_moved | mark_cleared | wrote_first(Size) | wrote_last(Size)
+
+fn every_progress() -> List<Progress> {
+  var all: List<Progress> = [:tail_moved, :head_moved, :mark_cleared]
+  for count in 1..24 { all.extend([:wrote_first(count), :wrote_last(count)]) }
+  all
+}
+
+fn freeze(edit writer: Writer, event: Event, progress: Progress) -> Written {
+  slot = writer.reserve(event)
+  if progress is :tail_moved { writer.header.head = u32(slot.offset) }
+  if progress is not :tail_moved | :head_moved {
+    writer.store(slot.offset + slot.bytes.size - 4, [0; 4])
   }
 
-  _ = history.writer.reserve(samples.event(message))
-  expect_exactly(history.writer, held)
+  if progress is :wrote_first(count) { writer.store(slot.offset, slot.bytes[..count]) }
+  if progress is :wrote_last(count) {
+    writer.store(slot.offset + 24 - count, slot.bytes[24 - count..24])
+  }
+
+  Written(writer, slot)
+}
+
+fn Written.end(self, writer: Writer) -> Int { (@offset + @size) % writer.area.size }
+
+// Whether the ring has the record's first 24 bytes, by which it can be found.
+fn Written.is_in(self, writer: Writer) -> Bool {
+  var at = 0
+  while at < 24 and writer.area[(@offset + at) % writer.area.size] == @bytes[at] { at += 1 }
+  at == 24
+}
+
+// Whether a record of an earlier session is still there although the head has since passed over it,
+// as it can be in a message that was never written.
+fn History.has_old_session_showing(self, writer: Writer) -> Bool {
+  var since = 0
+  for entry in reverse @log {
+    since += entry.size
+    if since > writer.area.size and entry.session != @writer.session and entry.is_in(writer) {
+      return true
+    }
+  }
+
+  false
+}
+
+// Whether records of earlier sessions line up so that the ring's bytes fit another history too, in
+// which one of those is the newest. NOTES.md has this as an open question.
+fn History.fits_another_history(self, frozen: Writer) -> Bool {
+  newest = @log.last() else return false
+  earlier = @log.filter(entry => entry.session != newest.session and entry.is_in(frozen))
+  earlier.any(entry => entry.sequence == 0 and entry.offset == newest.end(frozen))
+    and earlier.any(entry => entry.end(frozen) == frozen.header.head)
+    and frozen.header.head != newest.end(frozen)
+    and @has_old_session_showing(frozen)
+}
+
+fn expect_all_found(writer: Writer, held: [Written]) {
+  found = recover(writer.ring()).records
+  for entry in held {
+    expect found.any(record => entry.matches(record) and record.state == entry.state)
+  }
+}
+
+fn expect_exact_when_frozen(history: History, event: Event) {
+  for progress in every_progress() {
+    var frozen = copy history.writer, held = history.held()
+    next = freeze(edit frozen, event, progress)
+    while progress is not :tail_moved
+        and held.sum(entry => entry.size) + next.size > frozen.area.size {
+      _ = held.remove(0)
+    }
+
+    // The bytes that are still to be written may be right already.
+    if next.is_in(frozen) { held.push(next) }
+    if history.fits_another_history(frozen) and not next.is_in(frozen) {
+      expect_all_found(frozen, held)
+    } else {
+      expect_exactly(frozen, held)
+    }
+  }
+}
+
+test "so does one that's frozen at any point of steps 1 to 4" (load: Workload, seed: u32) {
+  history = run(load)
+  var rng = random.new(seed)
+  expect_exact_when_frozen(history, random_event(edit rng, load.sizes, history.writer))
+}
+
+test "a reservation ends just where an old session's record does, which once made a tie" {
+  load = Workload {
+    seed: 6,
+    words: 199,
+    steps: 120,
+    sizes: :any_size,
+    restarts: true,
+    stalls: true,
+  }
+
+  expect_exact_when_frozen(run(load), samples.event([0; 85]))
 }
 
 test "whatever the pointers hold, no intact record is lost" (load: Workload, head: u16, tail: u16) {
@@ -151,7 +260,7 @@ test "after any damage, what's called committed was, and a timeline is one lap i
     written =
       history.log.first_where(entry => entry.matches(record)) else panic("it was never written")
     if record.state is :committed {
-      expect written.is_committed and ring.message(record) == written.event.message
+      expect written.state is :committed and ring.message(record) == written.event.message
     }
   }
 

@@ -1,4 +1,5 @@
 // Decides where a ring's timeline starts. The tail, the head and the records each have one vote.
+import ./frozen
 import ./laps { Lap, distance, end_of }
 import ./layout { Capacity, Header }
 import ./records { Record, Ring }
@@ -22,7 +23,8 @@ pub fn recover(ring: Ring) -> Recovery {
   var found = ring.survey()
   last_laps = laps.arrange(edit found, ring.header.capacity)
   all = candidates(ring.header, found, last_laps)
-  readings = best_supported(all)
+  fitting = frozen.fitting_readings(ring.header, found, last_laps, all)
+  readings = best_supported(if fitting.is_empty() { all } else { fitting })
 
   chosen = Set.of(readings.map(reading => found[reading.from].session))
   favored = all.filter(reading => reading.votes.records).map(reading => found[reading.from].session)
@@ -131,16 +133,7 @@ pub fn is_position(pointer: u32, capacity: Capacity) -> Bool {
 // For each lap, whether the records alone allow it to be the current one. They don't if another
 // session begins just where it ends, or if it only shows through a hole in the widest that's left.
 fn vote_of_records(ordered: [Record], last_laps: [Lap], capacity: Capacity) -> List<Bool> {
-  var first_records = Map<Int, u32>()
-  for record in ordered {
-    if record.sequence == 0 { first_records[record.offset] = record.session }
-  }
-
-  var votes = last_laps.map(lap => {
-    newest = ordered[lap.to - 1]
-    not (first_records.get(end_of(newest, capacity)) is some(session) and session != newest.session)
-  })
-
+  var votes = laps.are_followed(ordered, last_laps, capacity).map(is_followed => not is_followed)
   var widest: Lap? = none
   for i, lap in last_laps {
     if votes[i] and lap.size > (widest?.size else 0) { widest = lap }

@@ -95,3 +95,39 @@ test "an earlier session that shows through a hole isn't a rival" {
   (writer.header.head, writer.header.tail) = (0xffff_ffff, 0xffff_ffff)
   expect readings_of(writer) == [[0, 1, 4, 5, 6, 7, 8, 9]] and leftovers_of(writer) == [2, 3]
 }
+
+test "an undamaged ring has no tie, even if an old record shows through and ends at the head" {
+  var writer = empty_ring()
+  for size in [4, 36] { writer.write(event(List.filled(size, u8('a')))) }
+
+  // The second of those, from 32 to 96, shows through an unfinished record on each of two laps.
+  writer.restart(0xb)
+  for lap in 0..2 {
+    for size in [12, 12, 12, 16] { writer.write(event(List.filled(size, u8('b')))) }
+    writer.begin(writer.reserve(event([0; 32])))
+    if lap == 1 { writer.restart(0xc) }
+    writer.write(event("last".bytes))
+  }
+
+  expect writer.ring().survey().any(record => record.session == 0xa) and writer.header.head == 96
+  expect readings_of(writer) == [[0]]
+}
+
+test "a tie: a short session lies where the old tail would allow a reservation" {
+  var writer = ring_after(2)
+  writer.restart(0xb)
+  write_records(edit writer, 1)
+  writer.header.tail = 0
+  expect readings_of(writer) == [[0, 1], [0]]
+}
+
+test "a tail that has moved before the head makes no tie, though another session seems to follow" {
+  var writer = ring_after(1, capacity: 280)
+  writer.restart(0xb)
+  write_records(edit writer, 6)
+  expect readings_of(writer) == [[0, 1, 2, 3, 4, 5]]
+
+  _ = writer.reserve(event([0; 30]))
+  writer.header.head = 0
+  expect readings_of(writer) == [[0, 1, 2, 3, 4, 5]]
+}

@@ -1,0 +1,54 @@
+// Recognizes a ring that's just as its writers would have left it. Old records can line up with a
+// pointer by chance, and mustn't be put to a vote against a reading that accounts for the ring.
+import ./laps { Lap, distance, end_of }
+import ./layout { Header }
+import ./records { Record }
+import ./recovery { Reading }
+
+// The readings on which the ring is undamaged, out of `all` the candidates.
+pub fn fitting_readings(
+  header: Header,
+  ordered: [Record],
+  last_laps: [Lap],
+  all: [Reading],
+) -> List<Reading> {
+  is_followed = laps.are_followed(ordered, last_laps, header.capacity)
+
+  // A head at the end of what may be the newest session needs no reservation to explain it.
+  var is_head_taken = false
+  for i, lap in last_laps {
+    if not is_followed[i] and reserved_after(header, ordered, lap) == 0 { is_head_taken = true }
+  }
+
+  for i, lap in last_laps {
+    reserved = reserved_after(header, ordered, lap) else continue
+    if not is_whole(header, ordered, lap, reserved) { continue }
+    if is_followed[i] and reserved > 0 and is_head_taken { continue }
+    if both_pointers_fit(all, lap) is some(reading) { return [reading] }
+  }
+
+  []
+}
+
+// The head's reading of a lap that the tail is in too. They differ while a writer is between moving
+// one and the other, and it has overwritten nothing yet.
+fn both_pointers_fit(all: [Reading], lap: Lap) -> Reading? {
+  if not all.any(reading => reading.to == lap.to and reading.votes.tail) { return none }
+  all.first_where(reading => reading.to == lap.to and reading.votes.head)
+}
+
+// The bytes from a lap's end to the head, if that's none at all or the size of one record.
+fn reserved_after(header: Header, ordered: [Record], lap: Lap) -> Int? {
+  capacity = header.capacity
+  if not recovery.is_position(header.head, capacity) { return none }
+  size = distance(end_of(ordered[lap.to - 1], capacity), header.head, capacity)
+  is_record_size = records.min_length <= size <= records.largest_size(capacity)
+  if size == 0 or is_record_size { size } else { none }
+}
+
+// A writer only gives up a record to make room. So the current lap goes back to its session's first
+// record, or else leaves less than a record's space unused, beyond what's reserved.
+fn is_whole(header: Header, ordered: [Record], lap: Lap, reserved: Int) -> Bool {
+  ordered[lap.from].sequence == 0
+    or header.capacity - lap.size - reserved < records.largest_size(header.capacity)
+}
