@@ -1,9 +1,15 @@
 # Notes
 
 ## Open questions about the spec
+- **What if the same bytes fit two histories?** Then rule 1 can't hold for both. It only arises if a
+  thread was frozen in steps 1 to 4 of LAYOUT.md, and earlier sessions line up with the pointers:
+  one began exactly where the last ends, or one shows through a message that was never written.
+  The timeline may then be an earlier session's, or a tie, and the rest are leftovers. A session
+  number that counts up, or one in the header, would settle it, but that changes the layout.
 - **What is evidence, and when is it equal?** The spec doesn't say. The tail, the head and the
   records themselves have one vote each. The number of records and their times don't vote: a long
   trace is no likelier to be the current one than a short one, and each session has its own clock.
+  A reading on which the ring is undamaged beats any that needs damage, without a vote.
 - **Is there one timeline, or one for each ring?** One for each ring. The rings share no clock, and
   merging them would mean holding the whole dump.
 
@@ -19,6 +25,10 @@
 ## Other rules
 - Intact records that the tail has passed stay in the timeline, unless the head confirms that they
   were given up for a reservation. Then they're leftovers. If the head can't say, it's a tie.
+- Until a new session has a record, the timeline is what's left of the last session. A record that
+  the new one has begun to overwrite is shown as lost, corrupt or unfinished.
+- A pointer that's caught between steps 1 and 2, or in a new session's first reservation, can't be
+  told from a wrong one. It's reported as wrong or unconfirmed, though the timeline is right.
 - If both pointers choose a session that another seems to follow, they win, and the report marks
   the ring `disputed`. It can't tell that from a session that happens to end where an old one began.
 - Leftovers alone don't make a ring doubtful, since an undamaged ring has them after a restart.

@@ -20,14 +20,20 @@ pub fn fitting_readings(
     if not is_followed[i] and reserved_after(header, ordered, lap) == 0 { is_head_taken = true }
   }
 
+  var discarded = Set<Int>()
   for i, lap in last_laps {
     reserved = reserved_after(header, ordered, lap) else continue
     if not is_whole(header, ordered, lap, reserved) { continue }
-    if is_followed[i] and reserved > 0 and is_head_taken { continue }
+    is_contested = reserved > 0 and is_head_taken
+    if is_followed[i] and is_contested { continue }
     if both_pointers_fit(all, lap) is some(reading) { return [reading] }
+
+    // A new session's first write moves the tail to the end of the last lap, and then reserves.
+    is_discarded = header.tail == end_of(ordered[lap.to - 1], header.capacity)
+    if is_discarded and not is_followed[i] and not is_contested { _ = discarded.add(lap.from) }
   }
 
-  []
+  all.filter(reading => discarded.has(reading.from))
 }
 
 // The head's reading of a lap that the tail is in too. They differ while a writer is between moving

@@ -157,15 +157,32 @@ fn History.has_old_session_showing(self, writer: Writer) -> Bool {
   false
 }
 
-// Whether records of earlier sessions line up so that the ring's bytes fit another history too, in
-// which one of those is the newest. NOTES.md has this as an open question.
+// The records of earlier sessions that can still be found.
+fn History.remains(self, frozen: Writer) -> List<Written> {
+  @log.filter(entry => entry.session != @writer.session and entry.is_in(frozen))
+}
+
+// Whether an earlier session began just where the last one ends, and so seems to follow it.
+fn History.seems_followed(self, frozen: Writer) -> Bool {
+  @remains(frozen).any(entry => entry.sequence == 0 and entry.offset == @writer.header.head)
+}
+
+// Whether old records line up so that a ring that's frozen in a reservation fits another history
+// too, in which an earlier session is the newest. NOTES.md has this as an open question.
 fn History.fits_another_history(self, frozen: Writer) -> Bool {
-  newest = @log.last() else return false
-  earlier = @log.filter(entry => entry.session != newest.session and entry.is_in(frozen))
-  earlier.any(entry => entry.sequence == 0 and entry.offset == newest.end(frozen))
-    and earlier.any(entry => entry.end(frozen) == frozen.header.head)
-    and frozen.header.head != newest.end(frozen)
+  frozen.header.head != @writer.header.head
+    and @seems_followed(frozen)
     and @has_old_session_showing(frozen)
+    and @remains(frozen).any(entry => entry.end(frozen) == frozen.header.head)
+}
+
+// The same for a new session's first reservation, when no record belongs with either pointer.
+fn History.fits_another_restart(self, frozen: Writer) -> Bool {
+  (tail, head) = (frozen.header.tail, frozen.header.head)
+  is_lined_up = @remains(frozen)
+    .any(entry => entry.offset == tail or entry.end(frozen) == tail or entry.end(frozen) == head)
+
+  @seems_followed(frozen) or (is_lined_up and @has_old_session_showing(frozen))
 }
 
 fn expect_all_found(writer: Writer, held: [Written]) {
@@ -211,6 +228,39 @@ test "a reservation ends just where an old session's record does, which once mad
   }
 
   expect_exact_when_frozen(run(load), samples.event([0; 85]))
+}
+
+// What has become of a record that a new session may have begun to overwrite.
+fn Written.as_left(self, before: Writer, after: Writer) -> Written? {
+  if not @is_in(after) { return none }
+  bytes = List.filled_by(@size, at => after.area[(@offset + at) % after.area.size])
+  if bytes == List.filled_by(@size, at => before.area[(@offset + at) % before.area.size]) {
+    return self
+  }
+
+  Written { ..self, state: if bytes.ends_with([0; 4]) { :unfinished } else { :corrupt } }
+}
+
+test "until a new session has a record, the ring yields what's left of the last one" (
+  load: Workload,
+  seed: u32,
+) {
+  history = run(load)
+  var rng = random.new(seed)
+  event = random_event(edit rng, load.sizes, history.writer)
+  for progress in every_progress() {
+    var frozen = copy history.writer
+    frozen.restart(0xffff_ffff)  // No session of `run` ends in ff.
+    first = freeze(edit frozen, event, progress)
+    held = history.held().filter_map(entry => entry.as_left(history.writer, frozen))
+    if first.is_in(frozen) {
+      expect_exactly(frozen, [first])
+    } else if history.fits_another_restart(frozen) {
+      expect_all_found(frozen, held)
+    } else {
+      expect_exactly(frozen, held)
+    }
+  }
 }
 
 test "whatever the pointers hold, no intact record is lost" (load: Workload, head: u16, tail: u16) {
