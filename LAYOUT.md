@@ -22,7 +22,7 @@ reaches the end of the data area goes on at its start, even in the middle of its
 | At | Bytes | Field |
 |-:|-:|-|
 | 0 | 4 | begin mark: checksum of the ring's id (4 bytes), the record's offset (4) and bytes 4 to 23 |
-| 4 | 2 | length: 28 plus the size of the message. At most 1,024, and at most a quarter of the ring |
+| 4 | 2 | length: 28 plus the size of the message. At most 1,024, and with its padding at most a quarter of the ring |
 | 6 | 2 | thread |
 | 8 | 4 | session, chosen at random whenever tracing starts |
 | 12 | 4 | sequence number, from 0 in each session. It wraps at 2^32 |

@@ -3,6 +3,7 @@ must only panic explicitly
 
 import crc
 import ./layout { Header }
+import ./marks
 
 pub const prefix_size = 24  // The fields that come before the message.
 pub const min_length = 28
@@ -44,11 +45,14 @@ pub fn largest_size(capacity: layout.Capacity) -> Int { min(max_length, capacity
 // `prefix` is the start of a record. The place of the mark itself is ignored.
 pub fn begin_mark(ring_id: u32, offset: Offset, prefix: [u8]) -> u32 {
   require prefix.size >= prefix_size
+  claim result
+    == crc.crc32c_of(0, ring_id.le_bytes() + u32(offset).le_bytes() + prefix[4..prefix_size])
 
   var covered = [u8(0); prefix_size + 4]
   covered.store_le32(0, ring_id)
   covered.store_le32(4, u32(offset))
   covered[8..].copy_from(prefix[4..prefix_size])
+  prove covered[..] == ring_id.le_bytes() + u32(offset).le_bytes() + prefix[4..prefix_size]
   crc.crc32c(0, covered)
 }
 
@@ -62,6 +66,7 @@ pub fn commit_mark(covered: [u8]) -> u32 {
 // Judges a record of `size` bytes, given as many of them as the dump holds.
 fn state_of(bytes: [u8], size: Int) -> State {
   require size >= min_length
+  claim result == marks.state_in(bytes, size)
   claim (result is :committed)
     == (bytes.size >= size and bytes.load_le32(size - 4) == (crc.crc32c(0, bytes[..size - 4]) | 1))
 
@@ -76,6 +81,10 @@ fn state_of(bytes: [u8], size: Int) -> State {
 
 // Reads the record that begins at `offset`, if one does. `bytes` are the ring's from there on.
 fn parse_record(header: Header, offset: Offset, bytes: [u8]) -> Record? {
+  proved require offset < header.capacity
+  claim (result is not none) == marks.is_begun(header.id, header.capacity, offset, bytes)
+  claim if result is some(record) { record.offset == offset and marks.spells(bytes, record) }
+
   if bytes.size < prefix_size { return none }
   length = try Length.of(bytes.load_le16(4))
   if length > largest_size(header.capacity) { return none }
@@ -96,6 +105,7 @@ fn parse_record(header: Header, offset: Offset, bytes: [u8]) -> Record? {
 // Returns `size` bytes from `offset`, rejoined across the wrap, or fewer if the dump ends first.
 fn Ring.rejoin(self, offset: Offset, size: Int) -> List<u8> {
   require offset <= @area.size, 0 <= size <= max_length * 2
+  claim result == marks.bytes_from(self, offset)[..min(size, marks.bytes_from(self, offset).size)]
 
   var bytes = copy @area[offset..].first_items(size)
   if @area.size == @header.capacity { bytes.extend(@area.first_items(size - bytes.size)) }
@@ -104,13 +114,42 @@ fn Ring.rejoin(self, offset: Offset, size: Int) -> List<u8> {
 
 // Returns every record, in order of offset.
 pub fn Ring.survey(self) -> List<Record> {
+  // Nothing is made up, and no record is called committed unless both of its marks match.
+  claim every record in result { marks.is_in(self, record) }
+  claim every i in 0..result.size {
+    every j in 0..i { marks.vouched_end(result[j]) <= result[i].offset }
+  }
+
+  // Nothing is missed, unless it lies in the bytes of a record that was found.
+  claim every at in 0..@area.size {
+    if marks.has_begin_mark(self, at) {
+      any record in result { record.offset <= at < marks.vouched_end(record) }
+    }
+  }
+
   // Records that begin in the last stretch may wrap, so they're read from a rejoined copy of it.
   seam_at = max(@area.size - max_length, 0) / 4 * 4
   seam = @rejoin(seam_at, max_length * 2)
 
   var found = List<Record>(), offset = 0
   while offset < @area.size {
+    invariant offset >= 0 and offset % 4 == 0
+    invariant every record in found {
+      marks.is_in(self, record) and marks.vouched_end(record) <= offset
+    }
+
+    invariant every i in 0..found.size {
+      every j in 0..i { marks.vouched_end(found[j]) <= found[i].offset }
+    }
+
+    invariant every at in 0..offset {
+      if marks.has_begin_mark(self, at) {
+        any record in found { record.offset <= at < marks.vouched_end(record) }
+      }
+    }
+
     bytes = if offset < seam_at { @area[offset..] } else { seam[offset - seam_at..] }
+    proof marks.enough_is_read(self, offset, bytes)
     record = parse_record(@header, offset, bytes) else {
       offset += 4
       continue
@@ -126,6 +165,8 @@ pub fn Ring.survey(self) -> List<Record> {
 
 // The bytes that lie where the record's message belongs, as far as the dump holds them.
 pub fn Ring.message(self, record: Record) -> List<u8> {
+  claim if marks.is_in(self, record) { result == marks.message_of(self, record) }
+
   offset = (record.offset + prefix_size) % @header.capacity
   if offset > @area.size { return [] }
   @rejoin(offset, Int(record.length) - min_length)

@@ -1,0 +1,76 @@
+// What a ring's bytes mean, for claims to use. It's written from LAYOUT.md, and calls none of the
+// reader's code.
+import crc
+import ./records { Record, Ring, State }
+
+// The ring's bytes from `offset` on. They go round the wrap unless the dump has cut the ring off.
+pub spec fn bytes_from(ring: Ring, offset: Int) -> [u8] {
+  if not (0 <= offset <= ring.area.size) { return [] }
+  ring.area[offset..] + if ring.area.size == ring.header.capacity { ring.area } else { [] }
+}
+
+pub spec fn padded(length: Int) -> Int { length + (4 - length % 4) % 4 }
+
+// Whether `bytes`, at this offset of this ring, begin with a legal length and a matching begin
+// mark.
+pub spec fn is_begun(ring_id: u32, capacity: Int, offset: Int, bytes: [u8]) -> Bool {
+  0 <= offset < capacity
+    and offset <= 0xffff_ffff
+    and bytes.size >= 24
+    and 28 <= bytes.load_le16(4) <= 1024
+    and 4 * padded(bytes.load_le16(4)) <= capacity
+    and bytes.load_le32(0)
+      == crc.crc32c_of(0, ring_id.le_bytes() + u32(offset).le_bytes() + bytes[4..24])
+}
+
+// The state of a record that takes `size` bytes.
+pub spec fn state_in(bytes: [u8], size: Int) -> State {
+  if size < 4 or bytes.size < size { return :cut_off }
+  mark = bytes.load_le32(size - 4)
+  if mark == (crc.crc32c_of(0, bytes[..size - 4]) | 1) { return :committed }
+  if mark == 0 { :unfinished } else { :corrupt }
+}
+
+pub spec fn spells(bytes: [u8], record: Record) -> Bool {
+  bytes.size >= 24
+    and record.length == bytes.load_le16(4)
+    and record.thread == bytes.load_le16(6)
+    and record.session == bytes.load_le32(8)
+    and record.sequence == bytes.load_le32(12)
+    and record.micros + (Int(bytes[23]) << 56) == bytes.load_le64(16)
+    and record.lap == bytes[23]
+    and record.state == state_in(bytes, padded(record.length))
+}
+
+pub spec fn has_begin_mark(ring: Ring, offset: Int) -> Bool {
+  offset % 4 == 0
+    and is_begun(ring.header.id, ring.header.capacity, offset, bytes_from(ring, offset))
+}
+
+// Whether the record is really there: its begin mark matches, its fields are the ring's bytes, and
+// it's committed exactly if it's all there and its commit mark matches too.
+pub spec fn is_in(ring: Ring, record: Record) -> Bool {
+  has_begin_mark(ring, record.offset) and spells(bytes_from(ring, record.offset), record)
+}
+
+// Where the bytes end that a record's marks vouch for. No other record is looked for in them.
+pub spec fn vouched_end(record: Record) -> Int {
+  record.offset + if record.state is :committed { padded(record.length) } else { 24 }
+}
+
+// The message of a record, or as much of its place as the dump holds.
+pub spec fn message_of(ring: Ring, record: Record) -> [u8] {
+  bytes = bytes_from(ring, record.offset)
+  bytes[min(24, bytes.size)..min(Int(record.length) - 4, bytes.size)]
+}
+
+// A record can be judged from the ring's next 1,024 bytes.
+pub proof fn enough_is_read(ring: Ring, offset: Int, bytes: [u8]) {
+  require bytes.is_prefix_of(bytes_from(ring, offset))
+  require bytes.size >= min(1024, bytes_from(ring, offset).size)
+  claim is_begun(ring.header.id, ring.header.capacity, offset, bytes)
+    == is_begun(ring.header.id, ring.header.capacity, offset, bytes_from(ring, offset))
+  claim every record: Record {
+    if spells(bytes, record) { spells(bytes_from(ring, offset), record) }
+  }
+}
