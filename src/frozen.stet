@@ -12,6 +12,10 @@ pub fn fitting_readings(
   last_laps: [Lap],
   all: [Reading],
 ) -> List<Reading> {
+  proved require recovery.are_in_order(all, ordered.size)
+  claim recovery.are_in_order(result, ordered.size)
+  claim every reading in result { all.has(reading) }
+
   is_followed = laps.are_followed(ordered, last_laps, header.capacity)
 
   // A head at the end of what may be the newest session needs no reservation to explain it.

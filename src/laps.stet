@@ -40,12 +40,25 @@ fn is_within_a_lap(older: Record, newer: Record) -> Bool {
   newer.lap -% older.lap == if older.offset < newer.offset { 0 } else { 1 }
 }
 
+// Whether the laps are separate stretches of a list of `size` records, from first to last.
+pub spec fn are_in_order(laps: [Lap], size: Int) -> Bool {
+  every i in 0..laps.size {
+    laps[i].to <= size and every j in 0..i { laps[j].to <= laps[i].from }
+  }
+}
+
 // Groups the records by session, each from oldest to newest, and returns every session's last lap.
 pub fn arrange(edit found: [Record], capacity: Capacity) -> List<Lap> {
+  claim is_permutation(found, old found)
+  claim are_in_order(result, found.size) and result.is_empty() == found.is_empty()
+
   found.sort_by_int(record => (Int(i32.wrap(record.session)) << 32) + Int(record.sequence))
 
   var laps = List<Lap>(), from = 0
   while from < found.size {
+    invariant 0 <= from <= found.size and is_permutation(found, old found)
+    invariant are_in_order(laps, from) and laps.is_empty() == (from == 0)
+
     session = found[from].session
     size = found[from..].find_where(record => record.session != session) else (found.size - from)
     unwrap_sequence(edit found[from..from + size])
@@ -58,6 +71,8 @@ pub fn arrange(edit found: [Record], capacity: Capacity) -> List<Lap> {
 
 // Sequence numbers go round a circle, so the oldest record is the one after the widest jump.
 fn unwrap_sequence(edit sorted: [Record]) {
+  claim is_permutation(sorted, old sorted)
+
   var oldest = 0, widest = sorted[0].sequence -% sorted[sorted.size - 1].sequence
   for i in 1..sorted.size {
     jump = sorted[i].sequence - sorted[i - 1].sequence

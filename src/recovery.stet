@@ -2,6 +2,7 @@
 import ./frozen
 import ./laps { Lap, distance, end_of }
 import ./layout { Capacity, Header }
+import ./marks
 import ./records { Record, Ring }
 
 pub data Votes { tail: Bool, head: Bool, records: Bool }
@@ -13,13 +14,36 @@ pub data Reading { from: Size, to: Size, votes: Votes } where from < to
 
 // `records` has every record that was found, by session and then from oldest to newest. There's
 // no reading if there are no records, and more than one if the evidence is tied.
-pub data Recovery {
-  records: List<Record>,
-  readings: List<Reading>,
-  outvoted_session: u32?,  // The session that the records favor, if the pointers chose another.
+pub type Recovery {
+  pub readonly records: List<Record>,
+  pub readonly readings: List<Reading>,
+
+  // The session that the records favor, if the pointers chose another.
+  pub readonly outvoted_session: u32?,
+}
+  claim are_in_order(@readings, @records.size)
+  claim @readings.is_empty() == @records.is_empty()
+
+// Readings are in the order of their starts, and only overlap if they're of one lap.
+pub spec fn are_in_order(readings: [Reading], size: Int) -> Bool {
+  (every reading in readings { reading.to <= size }) and every i in 0..readings.size {
+    every j in 0..i { comes_before(readings[j], readings[i]) }
+  }
+}
+
+pub spec fn comes_before(first: Reading, second: Reading) -> Bool {
+  first.to <= second.from or (first.to == second.to and first.from < second.from)
+}
+
+pub spec fn is_in_a_reading(readings: [Reading], index: Int) -> Bool {
+  any reading in readings { reading.from <= index < reading.to }
 }
 
 pub fn recover(ring: Ring) -> Recovery {
+  // Whatever the pointers hold, no record is lost, repeated or made up.
+  claim is_permutation(result.records, ring.survey())
+  claim every record in result.records { marks.is_in(ring, record) }
+
   var found = ring.survey()
   last_laps = laps.arrange(edit found, ring.header.capacity)
   all = candidates(ring.header, found, last_laps)
@@ -39,13 +63,43 @@ pub fn recover(ring: Ring) -> Recovery {
 
 pub fn Recovery.timeline(self, reading: Reading) -> [Record] { @records[reading.from..reading.to] }
 
+// Those of the first `count` records that are in no reading, in order.
+pub spec fn outside(records: [Record], readings: [Reading], count: Int) -> [Record] {
+  claim every i in 0..min(count, records.size) {
+    is_in_a_reading(readings, i) or result.has(records[i])
+  }
+
+  claim every record in result { records.has(record) }
+
+  if count <= 0 { return [] }
+  earlier = outside(records, readings, count - 1)
+  if count > records.size or is_in_a_reading(readings, count - 1) { return earlier }
+  earlier + [records[count - 1]]
+}
+
 // The records that are in no reading.
 pub fn Recovery.leftovers(self) -> List<Record> {
+  claim result == outside(@records, @readings, @records.size)
+  claim every i, record in @records { is_in_a_reading(@readings, i) or result.has(record) }
+
   var leftovers = List<Record>(), next = 0
-  for reading in @readings {
+  for done, reading in @readings {
+    invariant next == if done == 0 { 0 } else { @readings[done - 1].to }
+    invariant leftovers == outside(@records, @readings, next)
+
+    prove every i in next..reading.from { not is_in_a_reading(@readings, i) }
+    prove every i in next..reading.to + 1 {
+      outside(@records, @readings, i) == leftovers + @records[next..max(next, min(i, reading.from))]
+    }
+
     // Readings are in order, and two of one lap overlap.
     if next < reading.from { leftovers.extend(@records[next..reading.from]) }
     next = reading.to
+  }
+
+  prove every i in next..@records.size { not is_in_a_reading(@readings, i) }
+  prove every i in next..@records.size + 1 {
+    outside(@records, @readings, i) == leftovers + @records[next..i]
   }
 
   leftovers.extend(@records[next..])
@@ -67,6 +121,9 @@ fn best_supported(readings: [Reading]) -> List<Reading> {
   }
 
   claim result.is_empty() == readings.is_empty()
+  claim every size: Size {
+    if are_in_order(readings, size) { are_in_order(result, size) }
+  }
 
   best = readings.max_by(reading => reading.votes.count()) else return []
   readings.filter(reading => reading.votes.count() == best.votes.count())
@@ -74,9 +131,15 @@ fn best_supported(readings: [Reading]) -> List<Reading> {
 
 // A timeline may start at the oldest record of any lap, or a little later if the tail says so.
 fn candidates(header: Header, ordered: [Record], last_laps: [Lap]) -> List<Reading> {
+  proved require laps.are_in_order(last_laps, ordered.size)
+  claim are_in_order(result, ordered.size) and result.is_empty() == last_laps.is_empty()
+
   could_be_current = vote_of_records(ordered, last_laps, header.capacity)
   var readings = List<Reading>()
   for i, lap in last_laps {
+    invariant are_in_order(readings, if i == 0 { 0 } else { last_laps[i - 1].to })
+    invariant readings.is_empty() == (i == 0)
+
     lap_records = ordered[lap.from..lap.to]
     votes = Votes {
       tail: header.tail == lap_records[0].offset,
