@@ -53,6 +53,10 @@ pub spec fn is_in(ring: Ring, record: Record) -> Bool {
   has_begin_mark(ring, record.offset) and spells(bytes_from(ring, record.offset), record)
 }
 
+pub spec fn are_in(ring: Ring, found: [Record]) -> Bool {
+  every record in found { is_in(ring, record) }
+}
+
 // Where the bytes end that a record's marks vouch for. No other record is looked for in them.
 pub spec fn vouched_end(record: Record) -> Int {
   record.offset + if record.state is :committed { padded(record.length) } else { 24 }

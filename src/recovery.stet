@@ -42,7 +42,7 @@ pub spec fn is_in_a_reading(readings: [Reading], index: Int) -> Bool {
 pub fn recover(ring: Ring) -> Recovery {
   // Whatever the pointers hold, no record is lost, repeated or made up.
   claim is_permutation(result.records, ring.survey())
-  claim every record in result.records { marks.is_in(ring, record) }
+  claim marks.are_in(ring, result.records)
 
   var found = ring.survey()
   last_laps = laps.arrange(edit found, ring.header.capacity)

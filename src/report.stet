@@ -1,5 +1,6 @@
 // Writes the report on one ring. Every doubtful line has a ? in its first column.
 import ./laps { Gap }
+import ./marks
 import ./pointers { Verdict }
 import ./records { Record, Ring, State }
 import ./recovery { Recovery, Votes }
@@ -8,6 +9,8 @@ pub type Detail = full | summary
 
 // Passes on the report a line or so at a time, and returns whether anything is doubtful.
 pub fn write_ring<E>(ring: Ring, found: Recovery, detail: Detail, add: fn([u8]) fails E) -> Bool {
+  proved require marks.are_in(ring, found.records)
+
   var is_doubtful = false
   write_lines(ring, found, detail, line => {
     if line.starts_with("?") { is_doubtful = true }
@@ -18,7 +21,28 @@ pub fn write_ring<E>(ring: Ring, found: Recovery, detail: Detail, add: fn([u8]) 
   is_doubtful
 }
 
+spec fn were_printed(group: [Record]) -> Bool {
+  every record in group {
+    any print_record(record: printed) returned _ { printed == record }
+  }
+}
+
 fn write_lines<E>(ring: Ring, found: Recovery, detail: Detail, print: fn(Str) fails E) {
+  proved require marks.are_in(ring, found.records)
+
+  // A full report has a line for every record, and any report shows every side of a tie.
+  claim if succeeds and detail is :full { were_printed(found.records) }
+
+  claim if succeeds {
+    every reading in found.readings {
+      any write_reading(timeline: shown) returned _ {
+        shown == found.records[reading.from..reading.to]
+      }
+    }
+  }
+
+  claim if succeeds { (announce_tie returned _) == (found.readings.size > 1) }
+
   header = ring.header
   if ring.area.size < header.capacity {
     print("? cut off: the dump ends after {ring.area.size} of the ring's bytes")
@@ -35,16 +59,25 @@ fn write_lines<E>(ring: Ring, found: Recovery, detail: Detail, print: fn(Str) fa
   }
 
   count = found.readings.size
-  if count > 1 {
-    print("? AMBIGUOUS: the evidence supports {count} starting points equally. Each is shown.")
-  }
-
+  if count > 1 { announce_tie(count, print) }
   for i, reading in found.readings {
+    invariant if detail is :full {
+      every at, record in found.records {
+        if recovery.is_in_a_reading(found.readings[..i], at) {
+          any print_record(record: printed) returned _ { printed == record }
+        }
+      }
+    }
+
     if count > 1 { print("? reading {i + 1} of {count}") }
     write_reading(ring, found.timeline(reading), reading.votes, detail, print)
   }
 
   write_leftovers(ring, found.leftovers(), detail, print)
+}
+
+fn announce_tie<E>(count: Int, print: fn(Str) fails E) {
+  print("? AMBIGUOUS: the evidence supports {count} starting points equally. Each is shown.")
 }
 
 fn write_reading<E>(
@@ -54,6 +87,16 @@ fn write_reading<E>(
   detail: Detail,
   print: fn(Str) fails E,
 ) {
+  proved require marks.are_in(ring, timeline)
+
+  // A full report prints exactly the timeline's records, in order.
+  claim before print_record(record: printed) {
+    detail is :summary or timeline.get(print_record.calls.size) == printed
+  }
+
+  claim if succeeds and detail is :full { print_record.calls.size == timeline.size }
+  claim if succeeds and detail is :full { were_printed(timeline) }
+
   header = ring.header
   start = timeline[0]
   print(
@@ -72,22 +115,29 @@ fn write_reading<E>(
 
     is_committed = record.state is :committed
     if is_committed and detail is :summary { continue }
-    format_record(edit line, if is_committed { ' ' } else { '?' }, ring, record)
-    print(line)
+    print_record(edit line, if is_committed { ' ' } else { '?' }, ring, record, print)
   }
 }
 
 // An undamaged ring may have leftovers, so they don't count as doubt, and have a mark of their own.
 fn write_leftovers<E>(ring: Ring, leftovers: [Record], detail: Detail, print: fn(Str) fails E) {
+  proved require marks.are_in(ring, leftovers)
+  claim if succeeds and detail is :full { were_printed(leftovers) }
+
   var line = ""
-  for group in leftovers.chunks_by(record => record.session) {
+  groups = leftovers.chunks_by(record => record.session)
+  prove groups.flat_map(group => group) == leftovers
+  for i, group in groups {
+    invariant if detail is :full { were_printed(groups[..i].flat_map(done => done)) }
+
     print(
       "~ leftovers of session {group[0].session.hex(8)}, not in the current lap: {tally(group)}"
     )
     if detail is :summary { continue }
-    for record in group {
-      format_record(edit line, '~', ring, record)
-      print(line)
+    for at, record in group {
+      invariant were_printed(groups[..i].flat_map(done => done)) and were_printed(group[..at])
+
+      print_record(edit line, '~', ring, record, print)
     }
   }
 }
@@ -141,8 +191,35 @@ table warning(state: State) -> Str {
   :cut_off    => "CUT OFF, raw bytes "
 }
 
+// How a record's line ends. Unless both marks match the ring's bytes, a warning comes before them.
+spec fn ending(ring: Ring, record: Record) -> [u8] {
+  bytes = marks.bytes_from(ring, record.offset)
+  size = marks.padded(record.length)
+  label = if marks.state_in(bytes, size) is :committed { "  ".bytes } else { ", raw bytes ".bytes }
+  label
+    + quoted(marks.message_of(ring, record))
+    + if record.offset + size > ring.header.capacity { "  (wraps)".bytes } else { [] }
+}
+
+fn print_record<E>(
+  edit line: Text,
+  mark: Char,
+  ring: Ring,
+  record: Record,
+  print: fn(Str) fails E,
+) {
+  proved require marks.is_in(ring, record)
+  proved require mark != ' ' or record.state is :committed
+
+  format_record(edit line, mark, ring, record)
+  print(line)
+}
+
 // Replaces `line`, whose memory is reused from one record to the next.
 fn format_record(edit line: Text, mark: Char, ring: Ring, record: Record) {
+  proved require marks.is_in(ring, record)
+  claim line.bytes.ends_with(ending(ring, record))
+
   line.clear()
   line.add("{mark}   0x{record.offset.hex(8)}  #{record.sequence}  ")
   line.add("{record.micros / 1_000_000}.{(record.micros % 1_000_000).zero_pad(6)}s  ")
@@ -153,15 +230,33 @@ fn format_record(edit line: Text, mark: Char, ring: Ring, record: Record) {
 
 const plain = ascii_set_where(c => c is ' '..='~' and c != '"' and c != '\\')
 
+const hex_digits = "0123456789abcdef"
+
+spec fn escaped(byte: u8) -> [u8] {
+  if 0x20 <= byte < 0x7f and byte != '"' and byte != '\\' { return [byte] }
+  ['\\', 'x', hex_digits[Int(byte) / 16], hex_digits[Int(byte) % 16]]
+}
+
+pub spec fn quoted(bytes: [u8]) -> [u8] { ['"'] + bytes.flat_map(byte => escaped(byte)) + ['"'] }
+
 // Escapes all but printable ASCII, so that a dump can't forge a line or control the terminal.
 pub fn add_quoted(edit line: Text, bytes: [u8]) {
+  claim line.bytes == (old line).bytes + quoted(bytes)
+
   line.push('"')
   var rest = bytes
   loop {
+    invariant line.bytes + rest.flat_map(byte => escaped(byte))
+      == (old line).bytes + ['"'] + bytes.flat_map(byte => escaped(byte))
+
     run = rest.span(plain)
+    prove every n in 0..run.size + 1 { rest[..n].flat_map(byte => escaped(byte)) == rest[..n] }
     line.add(run)
     if run.size == rest.size { break }
-    line.add("\\x{rest[run.size].hex(2)}")
+    byte = Int(rest[run.size])
+    line.add("\\x")
+    line.add(hex_digits[byte / 16..=byte / 16])
+    line.add(hex_digits[byte % 16..=byte % 16])
     rest = rest[run.size + 1..]
   }
 
