@@ -1,5 +1,6 @@
 // Puts records in the order they were written, and finds each session's last lap of the ring.
 import ./layout { Capacity }
+import ./marks
 import ./records { Record }
 
 // The records `from..to` of an ordered list, which can all have been in the ring at one time.
@@ -20,6 +21,8 @@ pub fn distance(from: Int, to: Int, capacity: Capacity) -> Int {
 
 // The offset just past a record.
 pub fn end_of(record: Record, capacity: Capacity) -> Int {
+  claim if marks.fits(record, capacity) { result == marks.end_of(record, capacity) }
+
   (record.offset + record.size()) % capacity
 }
 
@@ -49,7 +52,9 @@ pub spec fn are_in_order(laps: [Lap], size: Int) -> Bool {
 
 // Groups the records by session, each from oldest to newest, and returns every session's last lap.
 pub fn arrange(edit found: [Record], capacity: Capacity) -> List<Lap> {
+  proved require marks.all_fit(found, capacity)
   claim is_permutation(found, old found)
+  claim every lap in result { marks.is_one_lap(found, lap.from, lap.to, capacity) }
   claim are_in_order(result, found.size) and result.is_empty() == found.is_empty()
 
   found.sort_by_int(record => (Int(i32.wrap(record.session)) << 32) + Int(record.sequence))
@@ -58,6 +63,8 @@ pub fn arrange(edit found: [Record], capacity: Capacity) -> List<Lap> {
   while from < found.size {
     invariant 0 <= from <= found.size and is_permutation(found, old found)
     invariant are_in_order(laps, from) and laps.is_empty() == (from == 0)
+    invariant marks.all_fit(found, capacity)
+    invariant every lap in laps { marks.is_one_lap(found, lap.from, lap.to, capacity) }
 
     session = found[from].session
     size = found[from..].find_where(record => record.session != session) else (found.size - from)
@@ -89,7 +96,11 @@ fn unwrap_sequence(edit sorted: [Record]) {
 // numbers and the records fit in the ring together.
 fn last_lap(ordered: [Record], from: Size, to: Size, capacity: Capacity) -> Lap {
   require from < to <= ordered.size
+  proved require marks.all_fit(ordered, capacity)
+  proved require every i in from..to { ordered[i].session == ordered[from].session }
   claim from <= result.from and result.to == to
+  claim marks.is_one_lap(ordered, result.from, to, capacity)
+  claim result.size == marks.depth(ordered[result.from], ordered[to - 1], capacity)
 
   // Neighbors in a lap have consecutive numbers if they touch, and otherwise have room between
   // them for every record that's missing. They're never a lap or more apart.
@@ -100,6 +111,9 @@ fn last_lap(ordered: [Record], from: Size, to: Size, capacity: Capacity) -> Lap 
 
   var oldest = to - 1, size = ordered[oldest].size()
   while oldest > from {
+    invariant from <= oldest < to and marks.is_one_lap(ordered, oldest, to, capacity)
+    invariant size == marks.depth(ordered[oldest], ordered[to - 1], capacity)
+
     older = ordered[oldest - 1]
     gap = gap_between(older, ordered[oldest], capacity)
     if not gap.is_possible(capacity) or not is_within_a_lap(older, ordered[oldest]) { break }

@@ -57,6 +57,45 @@ pub spec fn are_in(ring: Ring, found: [Record]) -> Bool {
   every record in found { is_in(ring, record) }
 }
 
+pub spec fn fits(record: Record, capacity: Int) -> Bool {
+  record.offset < capacity and 4 * padded(record.length) <= capacity
+}
+
+pub spec fn all_fit(found: [Record], capacity: Int) -> Bool {
+  every record in found { fits(record, capacity) }
+}
+
+// The offset just past a record.
+pub spec fn end_of(record: Record, capacity: Int) -> Int {
+  end = record.offset + padded(record.length)
+  if end < capacity { end } else { end - capacity }
+}
+
+// The bytes from the start of a record to the end of the newest, if that's at most one turn.
+pub spec fn depth(record: Record, newest: Record, capacity: Int) -> Int {
+  bytes = end_of(newest, capacity) - record.offset
+  if bytes > 0 { bytes } else { bytes + capacity }
+}
+
+// Whether the writer's count of its wraps puts a record less than a lap before the newest.
+pub spec fn is_in_lap_of(record: Record, newest: Record) -> Bool {
+  newest.lap -% record.lap == if record.offset <= newest.offset { 0 } else { 1 }
+}
+
+// Whether the records `from..to` were all in the ring at one time, in this order: they're of one
+// session and one lap, and each ends before the next begins.
+pub spec fn is_one_lap(found: [Record], from: Int, to: Int, capacity: Int) -> Bool {
+  if not (0 <= from < to <= found.size) { return false }
+  newest = found[to - 1]
+  (every i in from..to {
+    found[i].session == newest.session and is_in_lap_of(found[i], newest)
+  })
+    and every i in from + 1..to {
+      depth(found[i - 1], newest, capacity) - padded(found[i - 1].length)
+        >= depth(found[i], newest, capacity)
+    }
+}
+
 // Where the bytes end that a record's marks vouch for. No other record is looked for in them.
 pub spec fn vouched_end(record: Record) -> Int {
   record.offset + if record.state is :committed { padded(record.length) } else { 24 }

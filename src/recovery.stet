@@ -44,6 +44,11 @@ pub fn recover(ring: Ring) -> Recovery {
   claim is_permutation(result.records, ring.survey())
   claim marks.are_in(ring, result.records)
 
+  // Whatever the damage, a timeline never mixes sessions or laps.
+  claim every reading in result.readings {
+    marks.is_one_lap(result.records, reading.from, reading.to, ring.header.capacity)
+  }
+
   var found = ring.survey()
   last_laps = laps.arrange(edit found, ring.header.capacity)
   all = candidates(ring.header, found, last_laps)
@@ -133,6 +138,9 @@ fn best_supported(readings: [Reading]) -> List<Reading> {
 fn candidates(header: Header, ordered: [Record], last_laps: [Lap]) -> List<Reading> {
   proved require laps.are_in_order(last_laps, ordered.size)
   claim are_in_order(result, ordered.size) and result.is_empty() == last_laps.is_empty()
+  claim every reading in result {
+    any lap in last_laps { lap.from <= reading.from and reading.to == lap.to }
+  }
 
   could_be_current = vote_of_records(ordered, last_laps, header.capacity)
   var readings = List<Reading>()
