@@ -1,7 +1,9 @@
 // Finds the rings in a dump, reading it once from start to end and holding one ring at a time.
+must only panic explicitly
+
 import io
 import ./layout { Header, header_size, magic }
-import ./records { Record, Ring }
+import ./records { Offset, Record, Ring }
 import ./recovery
 import ./report { Detail }
 
@@ -75,8 +77,8 @@ fn Scanner.read_ring(edit self, at: Int, ring: Ring, add: fn([u8]) fails io.Erro
 }
 
 // The offsets in a ring at which a committed message holds the magic.
-fn quoted_magic(ring: Ring, found: [Record]) -> List<Int> {
-  var offsets = List<Int>()
+fn quoted_magic(ring: Ring, found: [Record]) -> List<Offset> {
+  var offsets = List<Offset>()
   if not ring.area.contains(magic) { return offsets }
   for record in found {
     if record.state is not :committed { continue }

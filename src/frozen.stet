@@ -1,5 +1,7 @@
 // Recognizes a ring that's just as its writers would have left it. Old records can line up with a
 // pointer by chance, and mustn't be put to a vote against a reading that accounts for the ring.
+must only panic explicitly
+
 import ./laps { Lap, distance, end_of }
 import ./layout { Header }
 import ./records { Record }
@@ -12,6 +14,7 @@ pub fn fitting_readings(
   last_laps: [Lap],
   all: [Reading],
 ) -> List<Reading> {
+  proved require laps.are_in_order(last_laps, ordered.size)
   proved require recovery.are_in_order(all, ordered.size)
   claim recovery.are_in_order(result, ordered.size)
   claim every reading in result { all.has(reading) }

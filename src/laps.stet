@@ -1,14 +1,16 @@
 // Puts records in the order they were written, and finds each session's last lap of the ring.
+must only panic explicitly
+
 import ./layout { Capacity }
 import ./marks
 import ./records { Record }
 
 // The records `from..to` of an ordered list, which can all have been in the ring at one time.
 // They span `size` bytes, with any gaps between them.
-pub data Lap { from: Size, to: Size, size: Int } where from < to
+pub data Lap { from: Size, to: Size, size: Size } where from < to
 
 // What lies between two records of a lap. Both numbers are 0 if one follows the other directly.
-pub data Gap { bytes: Int, missing: Int }
+pub data Gap { bytes: Int, missing: u32 }
 
 // How far a writer moves to get from one offset to another.
 pub fn distance(from: Int, to: Int, capacity: Capacity) -> Int {
@@ -27,6 +29,8 @@ pub fn end_of(record: Record, capacity: Capacity) -> Int {
 }
 
 pub fn gap_between(older: Record, newer: Record, capacity: Capacity) -> Gap {
+  proved require newer.offset < capacity
+
   Gap {
     bytes: distance(end_of(older, capacity), newer.offset, capacity),
     missing: newer.sequence -% older.sequence -% 1,
@@ -35,7 +39,7 @@ pub fn gap_between(older: Record, newer: Record, capacity: Capacity) -> Gap {
 
 // Whether the missing records could have filled exactly these bytes.
 fn Gap.is_possible(self, capacity: Capacity) -> Bool {
-  @missing * records.min_length <= @bytes <= @missing * records.largest_size(capacity)
+  Int(@missing) * records.min_length <= @bytes <= Int(@missing) * records.largest_size(capacity)
 }
 
 // Whether less than a lap separates two records, by the writer's own count of its wraps.
@@ -127,6 +131,9 @@ fn last_lap(ordered: [Record], from: Size, to: Size, capacity: Capacity) -> Lap 
 
 // For each lap, whether another session's first record lies just where it ends.
 pub fn are_followed(ordered: [Record], last_laps: [Lap], capacity: Capacity) -> List<Bool> {
+  proved require are_in_order(last_laps, ordered.size)
+  claim result.size == last_laps.size
+
   var first_records = Map<Int, u32>()
   for record in ordered {
     if record.sequence == 0 { first_records[record.offset] = record.session }

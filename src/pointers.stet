@@ -1,6 +1,9 @@
 // Says what a head or a tail points to, measured against a recovered timeline.
+must only panic explicitly
+
 import ./laps { distance, end_of }
 import ./layout { Capacity, Header }
+import ./marks
 import ./records { Record }
 import ./recovery { Votes, is_position }
 
@@ -14,11 +17,15 @@ pub type Verdict =
   | at_no_record
 
 pub fn check_tail(header: Header, timeline: [Record], votes: Votes) -> Verdict {
+  proved require marks.all_fit(timeline, header.capacity)
+
   if votes.tail { :confirmed } else { locate(header.tail, timeline, header.capacity) }
 }
 
 pub fn check_head(header: Header, timeline: [Record], votes: Votes) -> Verdict {
   require not timeline.is_empty()
+  proved require marks.all_fit(timeline, header.capacity)
+  proved require not votes.head or header.head < header.capacity
 
   end = end_of(timeline[timeline.size - 1], header.capacity)
   if header.head == end { return :confirmed }
@@ -35,6 +42,8 @@ pub fn check_unused(pointer: u32, capacity: Capacity) -> Verdict {
 }
 
 fn locate(pointer: u32, timeline: [Record], capacity: Capacity) -> Verdict {
+  proved require marks.all_fit(timeline, capacity)
+
   if not is_position(pointer, capacity) { return :impossible }
   for record in timeline {
     depth = distance(record.offset, pointer, capacity)

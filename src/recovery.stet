@@ -1,4 +1,6 @@
 // Decides where a ring's timeline starts. The tail, the head and the records each have one vote.
+must only panic explicitly
+
 import ./frozen
 import ./laps { Lap, distance, end_of }
 import ./layout { Capacity, Header }
@@ -40,9 +42,12 @@ pub spec fn is_in_a_reading(readings: [Reading], index: Int) -> Bool {
 }
 
 pub fn recover(ring: Ring) -> Recovery {
+  claim never panics
+  claim terminates
+
   // Whatever the pointers hold, no record is lost, repeated or made up.
   claim is_permutation(result.records, ring.survey())
-  claim marks.are_in(ring, result.records)
+  claim result.is_of(ring)
 
   // Whatever the damage, a timeline never mixes sessions or laps.
   claim every reading in result.readings {
@@ -66,7 +71,18 @@ pub fn recover(ring: Ring) -> Recovery {
   Recovery { records: found, readings, outvoted_session }
 }
 
-pub fn Recovery.timeline(self, reading: Reading) -> [Record] { @records[reading.from..reading.to] }
+// Whether this could be what was recovered from the ring.
+pub spec fn Recovery.is_of(self, ring: Ring) -> Bool {
+  marks.are_in(ring, @records) and every reading in @readings {
+    not reading.votes.head or ring.header.head < ring.header.capacity
+  }
+}
+
+pub fn Recovery.timeline(self, reading: Reading) -> [Record] {
+  proved require reading.to <= @records.size
+
+  @records[reading.from..reading.to]
+}
 
 // Those of the first `count` records that are in no reading, in order.
 pub spec fn outside(records: [Record], readings: [Reading], count: Int) -> [Record] {
@@ -138,6 +154,7 @@ fn best_supported(readings: [Reading]) -> List<Reading> {
 fn candidates(header: Header, ordered: [Record], last_laps: [Lap]) -> List<Reading> {
   proved require laps.are_in_order(last_laps, ordered.size)
   claim are_in_order(result, ordered.size) and result.is_empty() == last_laps.is_empty()
+  claim every reading in result { not reading.votes.head or header.head < header.capacity }
   claim every reading in result {
     any lap in last_laps { lap.from <= reading.from and reading.to == lap.to }
   }
@@ -204,6 +221,8 @@ pub fn is_position(pointer: u32, capacity: Capacity) -> Bool {
 // For each lap, whether the records alone allow it to be the current one. They don't if another
 // session begins just where it ends, or if it only shows through a hole in the widest that's left.
 fn vote_of_records(ordered: [Record], last_laps: [Lap], capacity: Capacity) -> List<Bool> {
+  proved require laps.are_in_order(last_laps, ordered.size)
+
   var votes = laps.are_followed(ordered, last_laps, capacity).map(is_followed => not is_followed)
   var widest: Lap? = none
   for i, lap in last_laps {

@@ -1,4 +1,6 @@
 // Writes the report on one ring. Every doubtful line has a ? in its first column.
+must only panic explicitly
+
 import ./laps { Gap }
 import ./marks
 import ./pointers { Verdict }
@@ -9,7 +11,7 @@ pub type Detail = full | summary
 
 // Passes on the report a line or so at a time, and returns whether anything is doubtful.
 pub fn write_ring<E>(ring: Ring, found: Recovery, detail: Detail, add: fn([u8]) fails E) -> Bool {
-  proved require marks.are_in(ring, found.records)
+  proved require found.is_of(ring)
 
   var is_doubtful = false
   write_lines(ring, found, detail, line => {
@@ -28,7 +30,7 @@ spec fn were_printed(group: [Record]) -> Bool {
 }
 
 fn write_lines<E>(ring: Ring, found: Recovery, detail: Detail, print: fn(Str) fails E) {
-  proved require marks.are_in(ring, found.records)
+  proved require found.is_of(ring)
 
   // A full report has a line for every record, and any report shows every side of a tie.
   claim if succeeds and detail is :full { were_printed(found.records) }
@@ -88,6 +90,7 @@ fn write_reading<E>(
   print: fn(Str) fails E,
 ) {
   proved require marks.are_in(ring, timeline)
+  proved require not votes.head or ring.header.head < ring.header.capacity
 
   // A full report prints exactly the timeline's records, in order.
   claim before print_record(record: printed) {
@@ -170,7 +173,7 @@ fn pointer_line(name: Str, pointer: u32, verdict: Verdict) -> Text {
 
 fn gap_line(gap: Gap, next: Record) -> Text {
   last = next.sequence -% 1
-  first = next.sequence -% u32(gap.missing)
+  first = next.sequence -% gap.missing
   lost = if gap.missing == 1 { "#{last} is" } else { "#{first} to #{last} are" }
   "?   gap of {gap.bytes} bytes: {lost} lost"
 }
