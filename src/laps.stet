@@ -54,11 +54,74 @@ pub spec fn are_in_order(laps: [Lap], size: Int) -> Bool {
   }
 }
 
+// How many records were written after this one, if the newest has that sequence number.
+pub spec fn age(record: Record, newest: u32) -> Int { newest -% record.sequence }
+
+// Whether all of a session's records are less than half of the sequence numbers behind `newest`.
+pub spec fn are_behind(found: [Record], session: u32, newest: u32) -> Bool {
+  every record in found {
+    if record.session == session { age(record, newest) < 1 << 31 }
+  }
+}
+
+// Whether each session's records are together.
+pub spec fn is_grouped(found: [Record]) -> Bool {
+  found.sorted((a, b) => group_of(a) < group_of(b))
+}
+
+pub spec fn group_of(record: Record) -> Int { Int(i32.wrap(record.session)) }
+
+// Whether a session's records among the first `count` run from the oldest to the newest.
+pub spec fn is_oldest_first(found: [Record], count: Int, session: u32, newest: u32) -> Bool {
+  every i in 1..min(count, found.size) {
+    if found[i - 1].session == session and found[i].session == session {
+      age(found[i - 1], newest) >= age(found[i], newest)
+    }
+  }
+}
+
+// Whether the writer went straight from one record to the other.
+pub spec fn is_next(older: Record, newer: Record, capacity: Int) -> Bool {
+  newer.session == older.session
+    and newer.sequence == older.sequence +% 1
+    and newer.offset == marks.end_of(older, capacity)
+    and marks.is_in_lap_of(older, newer)
+}
+
+// Whether a lap ends with its session's last record, and goes back past every record that was
+// written directly before one of its own, as long as the ring has room.
+pub spec fn is_last_lap(found: [Record], lap: Lap, capacity: Int) -> Bool {
+  marks.is_one_lap(found, lap.from, lap.to, capacity)
+    and lap.size == marks.depth(found[lap.from], found[lap.to - 1], capacity)
+    and (lap.to == found.size or found[lap.to].session != found[lap.from].session)
+    and (lap.from == 0
+      or not is_next(found[lap.from - 1], found[lap.from], capacity)
+      or lap.size + marks.padded(found[lap.from - 1].length) > capacity)
+    and every i in lap.from + 1..lap.to { has_room(found[i - 1], found[i], capacity) }
+}
+
+// Whether the ring could hold the records that are missing between these two.
+pub spec fn has_room(older: Record, newer: Record, capacity: Int) -> Bool {
+  28 * Int(newer.sequence -% older.sequence -% 1) < capacity
+}
+
 // Groups the records by session, each from oldest to newest, and returns every session's last lap.
 pub fn arrange(edit found: [Record], capacity: Capacity) -> List<Lap> {
   proved require marks.all_fit(found, capacity)
-  claim is_permutation(found, old found)
-  claim every lap in result { marks.is_one_lap(found, lap.from, lap.to, capacity) }
+  claim is_permutation(found, old found) and is_grouped(found)
+  claim every lap in result { is_last_lap(found, lap, capacity) }
+  claim every record in found {
+    any lap in result { found[lap.from].session == record.session }
+  }
+
+  claim every session: u32 {
+    every newest: u32 {
+      if are_behind(old found, session, newest) {
+        is_oldest_first(found, found.size, session, newest)
+      }
+    }
+  }
+
   claim are_in_order(result, found.size) and result.is_empty() == found.is_empty()
 
   found.sort_by_int(record => (Int(i32.wrap(record.session)) << 32) + Int(record.sequence))
@@ -68,11 +131,42 @@ pub fn arrange(edit found: [Record], capacity: Capacity) -> List<Lap> {
     invariant 0 <= from <= found.size and is_permutation(found, old found)
     invariant are_in_order(laps, from) and laps.is_empty() == (from == 0)
     invariant marks.all_fit(found, capacity)
-    invariant every lap in laps { marks.is_one_lap(found, lap.from, lap.to, capacity) }
+    invariant is_grouped(found)
+    invariant from == 0 or from == found.size or group_of(found[from - 1]) < group_of(found[from])
+    invariant every i in from..found.size {
+      every j in from..i {
+        if found[j].session == found[i].session { found[j].sequence <= found[i].sequence }
+      }
+    }
+
+    invariant every lap in laps { is_last_lap(found, lap, capacity) }
+    invariant every i in 0..from {
+      any lap in laps { found[lap.from].session == found[i].session }
+    }
+
+    invariant every session: u32 {
+      every newest: u32 {
+        if are_behind(old found, session, newest) { is_oldest_first(found, from, session, newest) }
+      }
+    }
 
     session = found[from].session
     size = found[from..].find_where(record => record.session != session) else (found.size - from)
+    spec earlier = copy found
     unwrap_sequence(edit found[from..from + size])
+    spec group = found[from..from + size]
+    prove every record in group { record.session == session and (old found).has(record) }
+    prove every i in 0..from { found[i] == earlier[i] and found[i].session != session }
+    prove every newest: u32 {
+      if are_behind(old found, session, newest) {
+        every i in from + 1..from + size { age(found[i - 1], newest) >= age(found[i], newest) }
+      }
+    } by {
+      prove every record in earlier[from..from + size] { age(record, newest) < 1 << 31 }
+      prove every record in group { age(record, newest) < 1 << 31 }
+      prove every i in 1..size { age(group[i - 1], newest) >= age(group[i], newest) }
+    }
+
     laps.push(last_lap(found, from, from + size, capacity))
     from += size
   }
@@ -82,18 +176,40 @@ pub fn arrange(edit found: [Record], capacity: Capacity) -> List<Lap> {
 
 // Sequence numbers go round a circle, so the oldest record is the one after the widest jump.
 fn unwrap_sequence(edit sorted: [Record]) {
+  proved require sorted.size > 0 and sorted.sorted((a, b) => a.sequence < b.sequence)
   claim is_permutation(sorted, old sorted)
+  claim every newest: u32 {
+    if every record in sorted { age(record, newest) < 1 << 31 } {
+      every i in 1..sorted.size { age(sorted[i - 1], newest) >= age(sorted[i], newest) }
+    }
+  }
 
   var oldest = 0, widest = sorted[0].sequence -% sorted[sorted.size - 1].sequence
   for i in 1..sorted.size {
+    invariant 0 <= oldest < i
+    invariant widest
+      == sorted[oldest].sequence
+        -% sorted[if oldest == 0 { sorted.size - 1 } else { oldest - 1 }].sequence
+    invariant widest >= sorted[0].sequence -% sorted[sorted.size - 1].sequence
+    invariant every j in 1..i { widest >= sorted[j].sequence - sorted[j - 1].sequence }
+
     jump = sorted[i].sequence - sorted[i - 1].sequence
     if jump > widest { (oldest, widest) = (i, jump) }
+  }
+
+  prove every newest: u32 {
+    if every record in sorted { age(record, newest) < 1 << 31 } {
+      (every i in 1..sorted.size {
+        i == oldest or age(sorted[i - 1], newest) >= age(sorted[i], newest)
+      }) and (oldest == 0 or age(sorted[sorted.size - 1], newest) >= age(sorted[0], newest))
+    }
   }
 
   if oldest == 0 { return }
   sorted[..oldest].reverse()
   sorted[oldest..].reverse()
   sorted.reverse()
+  prove sorted == (old sorted)[oldest..] + (old sorted)[..oldest]
 }
 
 // Walks back from a session's newest record for as long as the lengths agree with the sequence
@@ -105,6 +221,10 @@ fn last_lap(ordered: [Record], from: Size, to: Size, capacity: Capacity) -> Lap 
   claim from <= result.from and result.to == to
   claim marks.is_one_lap(ordered, result.from, to, capacity)
   claim result.size == marks.depth(ordered[result.from], ordered[to - 1], capacity)
+  claim every i in result.from + 1..to { has_room(ordered[i - 1], ordered[i], capacity) }
+  claim result.from == from
+    or not is_next(ordered[result.from - 1], ordered[result.from], capacity)
+    or result.size + marks.padded(ordered[result.from - 1].length) > capacity
 
   // Neighbors in a lap have consecutive numbers if they touch, and otherwise have room between
   // them for every record that's missing. They're never a lap or more apart.
