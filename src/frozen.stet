@@ -4,8 +4,20 @@ must only panic explicitly
 
 import ./laps { Lap, distance, end_of }
 import ./layout { Header }
+import ./marks
 import ./records { Record }
 import ./recovery { Reading }
+
+// Whether the pointers are at the two ends of a whole lap, and the tail is at no other record.
+pub spec fn is_at_rest(header: Header, ordered: [Record], lap: Lap) -> Bool {
+  lap.to <= ordered.size
+    and marks.fits(ordered[lap.to - 1], header.capacity)
+    and ordered[lap.to - 1].offset % 4 == 0
+    and header.head == marks.end_of(ordered[lap.to - 1], header.capacity)
+    and (every i, record in ordered { (record.offset == header.tail) == (i == lap.from) })
+    and (ordered[lap.from].sequence == 0
+      or header.capacity - lap.size < min(1024, header.capacity / 16 * 4))
+}
 
 // The readings on which the ring is undamaged, out of `all` the candidates.
 pub fn fitting_readings(
@@ -18,6 +30,12 @@ pub fn fitting_readings(
   proved require recovery.are_in_order(all, ordered.size)
   claim recovery.are_in_order(result, ordered.size)
   claim every reading in result { all.has(reading) }
+  claim every lap in last_laps {
+    if is_at_rest(header, ordered, lap)
+        and recovery.are_candidates(header, ordered, last_laps, all) {
+      result.size == 1 and result[0].from == lap.from and result[0].to == lap.to
+    }
+  }
 
   is_followed = laps.are_followed(ordered, last_laps, header.capacity)
 
@@ -29,6 +47,11 @@ pub fn fitting_readings(
 
   var discarded = Set<Int>()
   for i, lap in last_laps {
+    invariant every earlier in last_laps[..i] {
+      not (is_at_rest(header, ordered, earlier)
+        and recovery.are_candidates(header, ordered, last_laps, all))
+    }
+
     reserved = reserved_after(header, ordered, lap) else continue
     if not is_whole(header, ordered, lap, reserved) { continue }
     is_contested = reserved > 0 and is_head_taken
@@ -51,7 +74,9 @@ fn both_pointers_fit(all: [Reading], lap: Lap) -> Reading? {
 }
 
 // The bytes from a lap's end to the head, if that's none at all or the size of one record.
-fn reserved_after(header: Header, ordered: [Record], lap: Lap) -> Int? {
+fn reserved_after(header: Header, ordered: [Record], lap: Lap) -> Size? {
+  proved require lap.to <= ordered.size
+
   capacity = header.capacity
   if not recovery.is_position(header.head, capacity) { return none }
   size = distance(end_of(ordered[lap.to - 1], capacity), header.head, capacity)
@@ -61,7 +86,9 @@ fn reserved_after(header: Header, ordered: [Record], lap: Lap) -> Int? {
 
 // A writer only gives up a record to make room. So the current lap goes back to its session's first
 // record, or else leaves less than a record's space unused, beyond what's reserved.
-fn is_whole(header: Header, ordered: [Record], lap: Lap, reserved: Int) -> Bool {
+fn is_whole(header: Header, ordered: [Record], lap: Lap, reserved: Size) -> Bool {
+  proved require lap.to <= ordered.size
+
   ordered[lap.from].sequence == 0
     or header.capacity - lap.size - reserved < records.largest_size(header.capacity)
 }

@@ -4,6 +4,7 @@ import random { Rng }
 import ./records { Record, State }
 import ./recovery { recover }
 import ./samples { empty_ring }
+import ./undamaged { Account }
 import ./writer { Event, Slot, Writer }
 
 data Written {
@@ -108,6 +109,48 @@ fn expect_exactly(writer: Writer, held: [Written]) {
 test "an undamaged ring yields exactly what it holds, in order" (load: Workload) {
   history = run(load)
   expect_exactly(history.writer, history.held())
+}
+
+// The record as the ring now has it, though later ones may have overwritten all but its start.
+fn Written.record_in(self, writer: Writer) -> Record {
+  bytes = List.filled_by(@size, at => writer.area[(@offset + at) % writer.area.size])
+  Record {
+    offset: @offset,
+    length: u16(28 + @event.message.size),
+    thread: @event.thread,
+    session: @session,
+    sequence: @sequence,
+    micros: @event.micros,
+    lap: @bytes[23],
+    state: if bytes == @bytes {
+      :committed
+    } else if bytes.ends_with([0; 4]) {
+      :unfinished
+    } else {
+      :corrupt
+    },
+  }
+}
+
+// The proof in undamaged.stet would say nothing of a ring that didn't meet its definition.
+fn account_of(load: Workload) -> (Writer, Account) {
+  tested claim load.steps == 0 or result.1.describes(result.0.ring())
+
+  history = run(load)
+  held = history.held()
+  older = history.log[..history.log.size - held.size].filter(entry => entry.is_in(history.writer))
+  account = Account {
+    held: held.map(entry => entry.record_in(history.writer)),
+    leftovers: older.map(entry => entry.record_in(history.writer)),
+  }
+
+  (history.writer, account)
+}
+
+test "every ring that the writers leave is undamaged, as the proof defines it" (load: Workload) {
+  (writer, account) = account_of(load)
+  expect recover(writer.ring()).leftovers().sorted_by(record => record.offset)
+    == account.leftovers.sorted_by(record => record.offset)
 }
 
 // How far the thread that holds the lock has got. The first 24 bytes may go in from either end.

@@ -6,6 +6,7 @@ import ./laps { Lap, distance, end_of }
 import ./layout { Capacity, Header }
 import ./marks
 import ./records { Record, Ring }
+import ./undamaged
 
 pub data Votes { tail: Bool, head: Bool, records: Bool }
 
@@ -54,11 +55,30 @@ pub fn recover(ring: Ring) -> Recovery {
     marks.is_one_lap(result.records, reading.from, reading.to, ring.header.capacity)
   }
 
+  // An undamaged ring yields exactly its records, in order, and there's no tie.
+  claim every account: undamaged.Account {
+    if account.describes(ring) {
+      result.readings.size == 1
+        and result.records[result.readings[0].from..result.readings[0].to] == account.held
+    }
+  }
+
   var found = ring.survey()
   last_laps = laps.arrange(edit found, ring.header.capacity)
   all = candidates(ring.header, found, last_laps)
   fitting = frozen.fitting_readings(ring.header, found, last_laps, all)
   readings = best_supported(if fitting.is_empty() { all } else { fitting })
+
+  prove marks.is_survey(ring, found)
+  prove every account: undamaged.Account {
+    if account.describes(ring) {
+      any lap in last_laps {
+        frozen.is_at_rest(ring.header, found, lap) and found[lap.from..lap.to] == account.held
+      }
+    }
+  } by {
+    undamaged.has_its_lap(ring, account, ring.survey(), found, last_laps)
+  }
 
   chosen = Set.of(readings.map(reading => found[reading.from].session))
   favored = all.filter(reading => reading.votes.records).map(reading => found[reading.from].session)
@@ -150,20 +170,61 @@ fn best_supported(readings: [Reading]) -> List<Reading> {
   readings.filter(reading => reading.votes.count() == best.votes.count())
 }
 
+// Whether each lap has a reading from its oldest record, any other starts at the tail, and a
+// pointer at one end of a lap has voted for it.
+pub spec fn are_candidates(
+  header: Header,
+  ordered: [Record],
+  last_laps: [Lap],
+  all: [Reading],
+) -> Bool {
+  (every reading in all { is_candidate(header, ordered, last_laps, reading) })
+    and every lap in last_laps {
+      any reading in all { is_from_oldest(header, ordered, lap, reading) }
+    }
+}
+
+pub spec fn is_candidate(
+  header: Header,
+  ordered: [Record],
+  last_laps: [Lap],
+  reading: Reading,
+) -> Bool {
+  reading.to <= ordered.size
+    and reading.votes.tail == (ordered[reading.from].offset == header.tail)
+    and any lap in last_laps {
+      reading.to == lap.to
+        and (reading.from == lap.from or (reading.from > lap.from and reading.votes.tail))
+    }
+}
+
+pub spec fn is_from_oldest(header: Header, ordered: [Record], lap: Lap, reading: Reading) -> Bool {
+  reading.from == lap.from
+    and reading.to == lap.to
+    and lap.to <= ordered.size
+    and if header.head % 4 == 0
+        and header.head == marks.end_of(ordered[lap.to - 1], header.capacity) {
+          reading.votes.head
+        }
+}
+
 // A timeline may start at the oldest record of any lap, or a little later if the tail says so.
 fn candidates(header: Header, ordered: [Record], last_laps: [Lap]) -> List<Reading> {
   proved require laps.are_in_order(last_laps, ordered.size)
+  proved require marks.all_fit(ordered, header.capacity)
   claim are_in_order(result, ordered.size) and result.is_empty() == last_laps.is_empty()
   claim every reading in result { not reading.votes.head or header.head < header.capacity }
-  claim every reading in result {
-    any lap in last_laps { lap.from <= reading.from and reading.to == lap.to }
-  }
+  claim are_candidates(header, ordered, last_laps, result)
 
   could_be_current = vote_of_records(ordered, last_laps, header.capacity)
   var readings = List<Reading>()
   for i, lap in last_laps {
     invariant are_in_order(readings, if i == 0 { 0 } else { last_laps[i - 1].to })
     invariant readings.is_empty() == (i == 0)
+    invariant every reading in readings { is_candidate(header, ordered, last_laps, reading) }
+    invariant every done in last_laps[..i] {
+      any reading in readings { is_from_oldest(header, ordered, done, reading) }
+    }
 
     lap_records = ordered[lap.from..lap.to]
     votes = Votes {
