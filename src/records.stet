@@ -52,7 +52,6 @@ pub fn begin_mark(ring_id: u32, offset: Offset, prefix: [u8]) -> u32 {
   covered.store_le32(0, ring_id)
   covered.store_le32(4, u32(offset))
   covered[8..].copy_from(prefix[4..prefix_size])
-  prove covered[..] == ring_id.le_bytes() + u32(offset).le_bytes() + prefix[4..prefix_size]
   crc.crc32c(0, covered)
 }
 
@@ -136,10 +135,6 @@ pub fn Ring.survey(self) -> List<Record> {
     invariant offset >= 0 and offset % 4 == 0
     invariant every record in found {
       marks.is_in(self, record) and marks.vouched_end(record) <= offset
-    }
-
-    invariant every i in 0..found.size {
-      every j in 0..i { marks.vouched_end(found[j]) <= found[i].offset }
     }
 
     invariant every at in 0..offset {

@@ -66,29 +66,51 @@ pub fn recover(ring: Ring) -> Recovery {
   var found = ring.survey()
   last_laps = laps.arrange(edit found, ring.header.capacity)
   all = candidates(ring.header, found, last_laps)
-  fitting = frozen.fitting_readings(ring.header, found, last_laps, all)
-  readings = best_supported(if fitting.is_empty() { all } else { fitting })
+  readings = choose(ring.header, found, last_laps, all)
 
   prove marks.is_survey(ring, found)
   prove every account: undamaged.Account {
     if account.describes(ring) {
-      any lap in last_laps {
-        frozen.is_at_rest(ring.header, found, lap) and found[lap.from..lap.to] == account.held
-      }
+      readings.size == 1 and found[readings[0].from..readings[0].to] == account.held
     }
   } by {
     undamaged.has_its_lap(ring, account, ring.survey(), found, last_laps)
   }
 
-  chosen = Set.of(readings.map(reading => found[reading.from].session))
-  favored = all.filter(reading => reading.votes.records).map(reading => found[reading.from].session)
-  outvoted_session = if favored.any(session => chosen.has(session)) {
-    none
-  } else {
-    favored.first()
+  prove every reading in readings { is_candidate(ring.header, found, last_laps, reading) }
+  outvoted_session = outvoted(found, all, readings)
+  Recovery { records: found, readings, outvoted_session }
+}
+
+fn choose(header: Header, ordered: [Record], last_laps: [Lap], all: [Reading]) -> List<Reading> {
+  proved require laps.are_in_order(last_laps, ordered.size), are_in_order(all, ordered.size)
+  proved require are_candidates(header, ordered, last_laps, all)
+  claim are_in_order(result, ordered.size) and result.is_empty() == all.is_empty()
+  claim every reading in result { all.has(reading) }
+  claim every lap in last_laps {
+    if frozen.is_at_rest(header, ordered, lap) {
+      result.size == 1 and result[0].from == lap.from and result[0].to == lap.to
+    }
   }
 
-  Recovery { records: found, readings, outvoted_session }
+  // If no reading makes the ring an undamaged one, every start with the most votes is kept.
+  claim if frozen.fitting_readings(header, ordered, last_laps, all).is_empty() {
+    every reading in all {
+      result.has(reading) == all.all(other => other.votes.count() <= reading.votes.count())
+    }
+  }
+
+  fitting = frozen.fitting_readings(header, ordered, last_laps, all)
+  best_supported(if fitting.is_empty() { all } else { fitting })
+}
+
+fn outvoted(ordered: [Record], all: [Reading], readings: [Reading]) -> u32? {
+  proved require are_in_order(all, ordered.size), are_in_order(readings, ordered.size)
+
+  chosen = Set.of(readings.map(reading => ordered[reading.from].session))
+  favored =
+    all.filter(reading => reading.votes.records).map(reading => ordered[reading.from].session)
+  if favored.any(session => chosen.has(session)) { none } else { favored.first() }
 }
 
 // Whether this could be what was recovered from the ring.
@@ -126,9 +148,10 @@ pub fn Recovery.leftovers(self) -> List<Record> {
   var leftovers = List<Record>(), next = 0
   for done, reading in @readings {
     invariant next == if done == 0 { 0 } else { @readings[done - 1].to }
+
+    // Every record before `next` has been dealt with.
     invariant leftovers == outside(@records, @readings, next)
 
-    prove every i in next..reading.from { not is_in_a_reading(@readings, i) }
     prove every i in next..reading.to + 1 {
       outside(@records, @readings, i) == leftovers + @records[next..max(next, min(i, reading.from))]
     }
@@ -138,7 +161,6 @@ pub fn Recovery.leftovers(self) -> List<Record> {
     next = reading.to
   }
 
-  prove every i in next..@records.size { not is_in_a_reading(@readings, i) }
   prove every i in next..@records.size + 1 {
     outside(@records, @readings, i) == leftovers + @records[next..i]
   }

@@ -76,6 +76,27 @@ proof fn held_is_a_lap(held: [Record], capacity: Int) {
   }
 }
 
+proof fn held_are_apart(held: [Record], capacity: Int) {
+  require is_unbroken(held, capacity), marks.all_fit(held, capacity), capacity <= 1 << 28
+  claim every a in held {
+    every b in held { not (a.offset < b.offset < a.offset + padded(a.length)) }
+  }
+
+  held_is_a_lap(held, capacity)
+  spec newest = held[held.size - 1]
+  prove every i in 1..held.size {
+    depth(held[i - 1], newest, capacity)
+      == padded(held[i - 1].length) + depth(held[i], newest, capacity)
+  }
+
+  prove every i in 0..held.size { depth(held[i], newest, capacity) >= padded(held[i].length) }
+  prove every i in 0..held.size {
+    every j in i + 1..held.size {
+      depth(held[i], newest, capacity) - padded(held[i].length) >= depth(held[j], newest, capacity)
+    }
+  }
+}
+
 // A survey finds every held record, and nothing else but leftovers.
 proof fn survey_is_exact(ring: Ring, account: Account, found: [Record]) {
   require account.describes(ring), marks.is_survey(ring, found)
@@ -84,8 +105,19 @@ proof fn survey_is_exact(ring: Ring, account: Account, found: [Record]) {
 
   held_is_a_lap(account.held, ring.header.capacity)
   prove every record in found { account.held.has(record) or account.leftovers.has(record) }
-  prove every a in account.held {
-    every b in account.held { not (a.offset < b.offset < marks.vouched_end(a)) }
+  held_are_apart(account.held, ring.header.capacity)
+
+  // Some record of the survey covers each held one's begin mark, and it can only be that one.
+  prove every record in account.held {
+    every cover in found {
+      if cover.offset <= record.offset < marks.vouched_end(cover) { cover == record }
+    }
+  }
+
+  prove every record in account.held {
+    any cover in found { cover.offset <= record.offset < marks.vouched_end(cover) }
+  } by {
+    prove marks.has_begin_mark(ring, record.offset) and record.offset < ring.area.size
   }
 }
 
@@ -144,7 +176,8 @@ proof fn lap_is_exact(ring: Ring, account: Account, found: [Record], lap: Lap) {
   survey_is_exact(ring, account, found)
   held_come_last(account.held, found, lap.to)
   spec first = lap.to - account.held.size
-  prove every i in 0..account.held.size { found[first + i] == account.held[i] }
+
+  // The lap can't start later than the oldest held record, since the one before it would fit.
   prove if lap.from > first {
     laps.is_next(found[lap.from - 1], found[lap.from], ring.header.capacity)
   }
@@ -154,18 +187,11 @@ proof fn lap_is_exact(ring: Ring, account: Account, found: [Record], lap: Lap) {
       == account.held[lap.from - 1 - first..].sum(record => padded(record.length))
   }
 
-  prove if lap.from > first {
-    account.held[lap.from - 1 - first..].sum(record => padded(record.length))
-      <= ring.header.capacity
-  }
-
-  prove lap.from <= first
+  // Nor earlier, since that would take in a leftover.
   prove if lap.from < first { not account.held.has(found[first - 1]) }
   prove if lap.from < first {
     is_older(found[first - 1], account.held, ring.header.capacity)
   }
-
-  prove lap.from == first
 }
 
 // So the pointers are at the two ends of one of the laps that were found.
