@@ -129,6 +129,20 @@ test "a ring in the memory of an earlier one is found, and so are both rings' re
   })
 }
 
+test "a ring that begins just where another ends isn't inside it" with scenarios {
+  with_tool(() => {
+    result = run_command("scan -", input: ring_after(1).image() + ring_after(2).image())
+    expect result.exit_code == 0 and not result.stdout.contains("lies inside")
+  })
+}
+
+test "a header of which the dump holds only the magic is listed" with scenarios {
+  with_tool(() => {
+    report = run_command("scan -", input: concat([zeros(each(0, 5)), "TRCRING1"])).stdout
+    expect report.ends_with("0 rings, 0 with doubtful parts, 1 more not read\n")
+  })
+}
+
 test "a pile of headers is read only so deep, and the rest are listed" with scenarios {
   header = empty_ring(4096).header.encode()
   pile = List.filled(20, header).join([]) + zeros(4096) + ring_after(1).image()
@@ -185,6 +199,17 @@ test "a practice dump never replaces a file" with scenarios {
 
     exit_codes = tasks.map([1, 2], seed => run_command("generate new --seed {seed}").exit_code)
     expect exit_codes.sorted() == [0, 2]
+  })
+}
+
+test "if the disk fills up, generate says so and prints no answer key" with scenarios {
+  with_tool(() => {
+    write_file("real", "precious")
+    scenarios.main_host().edit_disk(disk => disk.free_bytes = each(0, 5000))
+    result = run_command("generate dump --damage tie --damage restart")
+    expect result.exit_code == 2 and result.stdout == ""
+    expect result.stderr.starts_with("ringread: the practice dump is incomplete: ")
+    expect read_file_bytes("dump") is not none and read_file("real") == "precious"
   })
 }
 

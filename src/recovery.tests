@@ -89,7 +89,7 @@ test "a tie: each of two sessions begins where the other ends" {
 test "an earlier session that shows through a hole isn't a rival" {
   var writer = ring_after(10, capacity: 400)
   earlier = copy writer.area[80..160]
-  writer.restart(0xb)
+  writer.restart(each(0x9, 0xb))
   write_records(edit writer, 10)
   writer.store(80, earlier)
   (writer.header.head, writer.header.tail) = (0xffff_ffff, 0xffff_ffff)
@@ -149,4 +149,43 @@ test "but a short session that has lost its first record isn't taken for a reser
   write_records(edit writer, 2)
   writer.store(80, [0xff; 40])
   expect readings_of(writer) == [[1]]
+}
+
+test "a lap that begins at the end of a wider one, and not inside it, is a rival" {
+  var writer = ring_after(3)
+  writer.restart(0xb)
+  writer.next_sequence = 5
+  write_records(edit writer, 1)
+  (writer.header.head, writer.header.tail) = (0xffff_ffff, 0xffff_ffff)
+  expect readings_of(writer) == [[0, 1, 2], [5]]
+}
+
+// The readings that account for the whole ring, by the numbers of their first records.
+fn fitting_starts(writer: Writer) -> List<u32> {
+  var found = writer.ring().survey()
+  last_laps = laps.arrange(edit found, writer.header.capacity)
+  all = candidates(writer.header, found, last_laps)
+  frozen.fitting_readings(writer.header, found, last_laps, all)
+    .map(reading => found[reading.from].sequence)
+}
+
+test "a ring isn't undamaged if the tail has given up more than any record could have needed" {
+  unused = each(60, 64)
+  var writer = empty_ring()
+  for size in [unused, 48, 48, 48, 112 - unused] {
+    writer.write(event(List.filled(size - 28, u8('x'))))
+  }
+
+  writer.store(0, [0xff; 24])
+  writer.header.tail = u32(unused)
+  expect fitting_starts(writer) == if unused < 64 { [1] } else { [] }
+}
+
+test "a session isn't in a hole of the one that it follows, though that shows on both sides" {
+  var writer = ring_after(10, capacity: 400)
+  writer.restart(0xb)
+  writer.begin(writer.reserve(event([0; 72])))
+  write_records(edit writer, 1)
+  (writer.header.head, writer.header.tail) = (0xffff_ffff, 0xffff_ffff)
+  expect readings_of(writer) == [[0, 1]] and leftovers_of(writer) == [1, 4, 5, 6, 7, 8, 9]
 }

@@ -125,3 +125,29 @@ test "a message can't forge a line or control the terminal" (message: List<u8>) 
   expect line.replace("%", "%25").replace("\\x", "%").bytes.percent_decode()
     == concat(["\"", message, "\""])
 }
+
+test "a summary only counts the leftovers" {
+  var writer = ring_after(2)
+  writer.restart(0xb)
+  write_records(edit writer, 1)
+  expect report_on(writer.ring(), :summary)
+    .ends_with("1 committed\n~ leftovers of session 0000000a, not in the current lap: 2 committed")
+}
+
+test "a record that ends just at the end of the ring doesn't wrap" {
+  expect not report_on(ring_after(7, capacity: 280).ring()).contains("(wraps)")
+}
+
+test "a start may have one witness, or none" {
+  // Each of two sessions begins where the other ends, so the records favor neither.
+  var writer = ring_after(4, capacity: 280)
+  writer.restart(0xb)
+  write_records(edit writer, 3)
+  writer.header.tail = 1
+  expect report_on(writer.ring())
+    .starts_with("  start: #0 of session 0000000b, supported by the head alone\n")
+
+  writer.header.head = 1
+  text = report_on(writer.ring())
+  expect text.starts_with("? AMBIGUOUS") and text.count("by nothing but its being the oldest") == 2
+}
