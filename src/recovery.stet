@@ -1,4 +1,5 @@
-// Decides where a ring's timeline starts. The tail, the head and the records each have one vote.
+// Decides where a ring's timeline starts. Unless the ring is just as its writers would have left
+// it, the tail, the head and the records each have one vote.
 must only panic explicitly
 
 import ./frozen
@@ -10,7 +11,11 @@ import ./undamaged
 
 pub data Votes { tail: Bool, head: Bool, records: Bool }
 
-pub fn Votes.count(self) -> Int { Int(@tail) + Int(@head) + Int(@records) }
+pub fn Votes.count(self) -> Int {
+  claim result == [@tail, @head, @records].count(vote => vote)
+
+  Int(@tail) + Int(@head) + Int(@records)
+}
 
 // One way to read a ring: its timeline is the records `from..to`.
 pub data Reading { from: Size, to: Size, votes: Votes } where from < to
