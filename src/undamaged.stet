@@ -89,7 +89,6 @@ proof fn held_are_apart(held: [Record], capacity: Int) {
       == padded(held[i - 1].length) + depth(held[i], newest, capacity)
   }
 
-  prove every i in 0..held.size { depth(held[i], newest, capacity) >= padded(held[i].length) }
   prove every i in 0..held.size {
     every j in i + 1..held.size {
       depth(held[i], newest, capacity) - padded(held[i].length) >= depth(held[j], newest, capacity)
