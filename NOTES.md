@@ -4,12 +4,14 @@
 - **What if the same bytes fit two histories?** Then rule 1 can't hold for both. It only arises if a
   thread was frozen in steps 1 to 4 of LAYOUT.md, and earlier sessions line up with the pointers:
   one began exactly where the last ends, or one shows through a message that was never written.
-  The timeline may then be an earlier session's, or a tie, and the rest are leftovers. A session
-  number that counts up, or one in the header, would settle it, but that changes the layout.
+  The timeline may then be an earlier session's, or a tie, and the rest are leftovers. Likewise, a
+  damaged ring that happens to look undamaged is read as if it were. A session number that counts
+  up, or one in the header, would settle it, but that changes the layout.
 - **What is evidence, and when is it equal?** The spec doesn't say. The tail, the head and the
   records themselves have one vote each. The number of records and their times don't vote: a long
   trace is no likelier to be the current one than a short one, and each session has its own clock.
-  A reading on which the ring is undamaged beats any that needs damage, without a vote.
+  A reading on which the ring is undamaged wins without a vote, unless it takes what may be a short
+  new session for a reservation.
 - **Is there one timeline, or one for each ring?** One for each ring. The rings share no clock, and
   merging them would mean holding the whole dump.
 
@@ -30,7 +32,8 @@
 - A pointer that's caught between steps 1 and 2, or in a new session's first reservation, can't be
   told from a wrong one. It's reported as wrong or unconfirmed, though the timeline is right.
 - If both pointers choose a session that another seems to follow, they win, and the report marks
-  the ring `disputed`. It can't tell that from a session that happens to end where an old one began.
+  the ring `disputed`. It can't tell that from a session that happens to end where an old one began,
+  or from an old one that shows through unfinished records, so an undamaged ring can be `disputed`.
 - Leftovers alone don't make a ring doubtful, since an undamaged ring has them after a restart.
 - A ring whose id, capacity or name is damaged is listed as not read, as is any other `TRCRING1` in
   the dump. One that's inside a committed message is ignored.
