@@ -189,3 +189,15 @@ test "a session isn't in a hole of the one that it follows, though that shows on
   (writer.header.head, writer.header.tail) = (0xffff_ffff, 0xffff_ffff)
   expect readings_of(writer) == [[0, 1]] and leftovers_of(writer) == [1, 4, 5, 6, 7, 8, 9]
 }
+
+test "a message that spells a record just after the wrap doesn't take over the timeline" {
+  var phantom = empty_ring()
+  phantom.next_sequence = 500
+  phantom.write(event([]))
+
+  var writer = ring_after(5)
+  writer.write(event("fill".bytes))
+  writer.write(event(phantom.area[..28]))
+  expect writer.area[..28] == phantom.area[..28]
+  expect readings_of(writer) == [[1, 2, 3, 4, 5, 6]] and leftovers_of(writer) == []
+}
