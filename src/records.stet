@@ -119,6 +119,13 @@ pub fn Ring.survey(self) -> List<Record> {
     every j in 0..i { marks.vouched_end(result[j]) <= result[i].offset }
   }
 
+  // No record is part of another, even of one that wraps.
+  claim every inner in result {
+    every outer in result {
+      marks.vouched_end(outer) < marks.vouched_end(inner) + @header.capacity
+    }
+  }
+
   // Nothing is missed, unless it lies in the bytes of a record that was found.
   claim every at in 0..@area.size {
     if marks.has_begin_mark(self, at) {

@@ -80,3 +80,16 @@ test "a record that the end of the dump cuts isn't committed" {
     }
   }
 }
+
+test "a record that a committed message spells isn't one, wherever the wrap falls" {
+  (before, kept) = (each(0, 4, 8), each(24, 28))
+  for offset in 0..256 by 4 {
+    var phantom = empty_ring(), writer = empty_ring()
+    phantom.header.head = u32((offset + 24 + before) % 256)
+    phantom.next_sequence = 500
+    writer.header.head = u32(offset)
+    writer.write(event(List.filled(before, u8(0)) + phantom.reserve(event([])).bytes[..kept]))
+    writer.write(event([]))
+    expect states(writer).sorted_by(state => state.0) == [(0, :committed), (1, :committed)]
+  }
+}
