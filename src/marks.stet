@@ -101,13 +101,17 @@ pub spec fn vouched_end(record: Record) -> Int {
   record.offset + if record.state is :committed { padded(record.length) } else { 24 }
 }
 
+pub spec fn vouches_for(record: Record, at: Int, capacity: Int) -> Bool {
+  record.offset <= at < vouched_end(record) or at + capacity < vouched_end(record)
+}
+
 // Whether these are the ring's records, each once. Any other begin mark lies inside one of them.
 pub spec fn is_survey(ring: Ring, found: [Record]) -> Bool {
   are_in(ring, found)
     and found.all_distinct(record => record.offset)
     and every at in 0..ring.area.size {
       if has_begin_mark(ring, at) {
-        any record in found { record.offset <= at < vouched_end(record) }
+        any record in found { vouches_for(record, at, ring.header.capacity) }
       }
     }
 }

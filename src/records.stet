@@ -39,6 +39,13 @@ pub fn padded_size(length: Length) -> Int { (Int(length) + 3) / 4 * 4 }
 
 pub fn Record.size(self) -> Int { padded_size(@length) }
 
+// The rest of a record that isn't committed may still hold others, so it's searched too.
+fn Record.vouched_end(self) -> Int {
+  claim result == marks.vouched_end(self)
+
+  @offset + if @state is :committed { @size() } else { prefix_size }
+}
+
 // The most bytes that a record can take in a ring of this capacity.
 pub fn largest_size(capacity: layout.Capacity) -> Int { min(max_length, capacity / 16 * 4) }
 
@@ -129,7 +136,7 @@ pub fn Ring.survey(self) -> List<Record> {
   // Nothing is missed, unless it lies in the bytes of a record that was found.
   claim every at in 0..@area.size {
     if marks.has_begin_mark(self, at) {
-      any record in result { record.offset <= at < marks.vouched_end(record) }
+      any record in result { marks.vouches_for(record, at, @header.capacity) }
     }
   }
 
@@ -157,11 +164,14 @@ pub fn Ring.survey(self) -> List<Record> {
       continue
     }
 
-    // The rest of a record that isn't committed may still hold others, so it's searched too.
-    offset += if record.state is :committed { record.size() } else { prefix_size }
+    offset = record.vouched_end()
     found.push(record)
   }
 
+  // The search began at 0, which may have been inside the last record.
+  last = found.last() else return found
+  wrapped = last.vouched_end() - @header.capacity
+  found.remove_range(0, found.partition_point(record => record.vouched_end() <= wrapped))
   found
 }
 

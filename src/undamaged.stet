@@ -42,9 +42,7 @@ pub spec fn is_unbroken(held: [Record], capacity: Int) -> Bool {
 pub spec fn is_older(leftover: Record, held: [Record], capacity: Int) -> Bool {
   if held.size == 0 { return false }
   (oldest, newest) = (held[0], held[held.size - 1])
-  (every record in held {
-    not (leftover.offset <= record.offset < marks.vouched_end(leftover))
-  })
+  (every record in held { not marks.vouches_for(leftover, record.offset, capacity) })
     and if leftover.session == newest.session {
       held.size <= age(leftover, newest.sequence) < 1 << 31
         and (depth(leftover, newest, capacity) <= depth(oldest, newest, capacity)
@@ -79,7 +77,9 @@ proof fn held_is_a_lap(held: [Record], capacity: Int) {
 proof fn held_are_apart(held: [Record], capacity: Int) {
   require is_unbroken(held, capacity), marks.all_fit(held, capacity), capacity <= 1 << 28
   claim every a in held {
-    every b in held { not (a.offset < b.offset < a.offset + padded(a.length)) }
+    every b in held {
+      a.offset == b.offset or not marks.vouches_for(a, b.offset, capacity)
+    }
   }
 
   held_is_a_lap(held, capacity)
@@ -109,12 +109,14 @@ proof fn survey_is_exact(ring: Ring, account: Account, found: [Record]) {
   // Some record of the survey covers each held one's begin mark, and it can only be that one.
   prove every record in account.held {
     every cover in found {
-      if cover.offset <= record.offset < marks.vouched_end(cover) { cover == record }
+      if marks.vouches_for(cover, record.offset, ring.header.capacity) { cover == record }
     }
   }
 
   prove every record in account.held {
-    any cover in found { cover.offset <= record.offset < marks.vouched_end(cover) }
+    any cover in found {
+      marks.vouches_for(cover, record.offset, ring.header.capacity)
+    }
   } by {
     prove marks.has_begin_mark(ring, record.offset) and record.offset < ring.area.size
   }
