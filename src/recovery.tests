@@ -201,3 +201,20 @@ test "a message that spells a record just after the wrap doesn't take over the t
   expect writer.area[..28] == phantom.area[..28]
   expect readings_of(writer) == [[1, 2, 3, 4, 5, 6]] and leftovers_of(writer) == []
 }
+
+// Three records of one session and four of the next fill the ring, so each ends where the other
+// begins.
+fn two_sessions_all_round() -> Writer {
+  var writer = ring_after(3, capacity: 280)
+  writer.restart(0xb)
+  write_records(edit writer, 4)
+  writer
+}
+
+test "a tie: a third session's first reservation looks like stale pointers of the first" {
+  var writer = two_sessions_all_round()
+  writer.restart(0xc)
+  _ = writer.reserve(event([0; 12]))
+  expect writer.header == ring_after(1, capacity: 280).header
+  expect readings_of(writer) == [[0, 1, 2], [0, 1, 2, 3]]
+}
