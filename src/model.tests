@@ -235,6 +235,24 @@ fn expect_all_found(writer: Writer, held: [Written]) {
   }
 }
 
+// Whether the tail is at the first record, and the head is at most a reservation past the last.
+fn has_both_pointers(writer: Writer, timeline: [Record]) -> Bool {
+  newest = timeline[timeline.size - 1]
+  reserved = (Int(writer.header.head) - newest.offset - newest.size()).floor_mod(writer.area.size)
+  writer.header.tail == timeline[0].offset
+    and (reserved == 0 or 28 <= reserved <= 28 + writer.max_message_size())
+}
+
+// The true timeline may only give way to one that rule 1 demands of the same bytes.
+fn expect_among_readings(writer: Writer, held: [Written]) {
+  found = recover(writer.ring())
+  expect found.readings.any(reading => {
+    timeline = found.timeline(reading)
+    (timeline.size == held.size and held[0].matches(timeline[0]))
+      or has_both_pointers(writer, timeline)
+  })
+}
+
 fn expect_exact_when_frozen(history: History, event: Event) {
   for progress in every_progress() {
     var frozen = copy history.writer, held = history.held()
@@ -300,6 +318,7 @@ test "until a new session has a record, the ring yields what's left of the last 
       expect_exactly(frozen, [first])
     } else if history.fits_another_restart(frozen) {
       expect_all_found(frozen, held)
+      if not history.has_old_session_showing(frozen) { expect_among_readings(frozen, held) }
     } else {
       expect_exactly(frozen, held)
     }
