@@ -57,13 +57,21 @@ pub fn fitting_readings(
     is_contested = reserved > 0 and is_head_taken
     if is_followed[i] and is_contested { continue }
     if both_pointers_fit(all, lap) is some(reading) { return [reading] }
-
-    // A new session's first write moves the tail to the end of the last lap, and then reserves.
-    is_discarded = header.tail == end_of(ordered[lap.to - 1], header.capacity)
-    if is_discarded and not is_followed[i] and not is_contested { _ = discarded.add(lap.from) }
+    if is_followed[i] or is_contested { continue }
+    if looks_discarded(header, ordered, lap) { _ = discarded.add(lap.from) }
   }
 
   all.filter(reading => discarded.has(reading.from))
+}
+
+// Whether the pointers are as a new session's first write would leave them after this lap. It moves
+// the tail to the lap's end, and then reserves.
+pub fn looks_discarded(header: Header, ordered: [Record], lap: Lap) -> Bool {
+  proved require lap.to <= ordered.size
+
+  reserved = reserved_after(header, ordered, lap) else return false
+  is_whole(header, ordered, lap, reserved)
+    and header.tail == end_of(ordered[lap.to - 1], header.capacity)
 }
 
 // The head's reading of a lap that the tail is in too. They differ while a writer is between moving

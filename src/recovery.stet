@@ -98,15 +98,33 @@ fn choose(header: Header, ordered: [Record], last_laps: [Lap], all: [Reading]) -
     }
   }
 
-  // If no reading makes the ring an undamaged one, every start with the most votes is kept.
+  // Unless the ring is taken as undamaged, every start with the most votes is kept. Any other
+  // that's kept is of a lap that a new session may just have discarded.
   claim if frozen.fitting_readings(header, ordered, last_laps, all).is_empty() {
     every reading in all {
-      result.has(reading) == all.all(other => other.votes.count() <= reading.votes.count())
+      if all.all(other => other.votes.count() <= reading.votes.count()) {
+        result.has(reading)
+      } else {
+        not result.has(reading) or any lap in last_laps {
+          lap.from == reading.from and frozen.looks_discarded(header, ordered, lap)
+        }
+      }
     }
   }
 
   fitting = frozen.fitting_readings(header, ordered, last_laps, all)
-  best_supported(if fitting.is_empty() { all } else { fitting })
+  if not fitting.is_empty() { return best_supported(fitting) }
+
+  best = best_supported(all)
+  most_votes = best.first()?.votes.count() else return []
+  if most_votes >= 2 { return best }
+
+  // Sessions can seem to follow one another all round the ring, so the last one may look old. One
+  // witness isn't enough to rule out that the ring is undamaged, and has just discarded it.
+  discarded = last_laps.filter(lap => frozen.looks_discarded(header, ordered, lap))
+  all.filter(reading => {
+    reading.votes.count() == most_votes or discarded.any(lap => lap.from == reading.from)
+  })
 }
 
 fn outvoted(ordered: [Record], all: [Reading], readings: [Reading]) -> u32? {
