@@ -95,6 +95,29 @@ test "pointers from before a restart don't pass off the later session as old" {
     .starts_with("? disputed: if the pointers are stale, session 0000000b is the current one\n")
 }
 
+test "nor do they if the later session has just filled the ring" {
+  var writer = ring_after(3, capacity: 280)
+  stale = copy writer.header
+  writer.restart(0xb)
+  write_records(edit writer, 4)
+  writer.header = stale
+  first_line = copy report_on(writer.ring()).cut('\n').0
+  expect first_line.starts_with("? disputed") and first_line.contains("session 0000000b")
+}
+
+test "a session with as many votes as the timeline isn't passed over in silence" {
+  var writer = ring_after(2)
+  writer.restart(0xb)
+  write_records(edit writer, 3)
+  writer.restart(0xc)
+  for _ in 0..2 { writer.write(event([])) }
+
+  // Without its first record, the third session looks like a reservation after the second.
+  writer.store(200, [0xff; 28])
+  first_line = copy report_on(writer.ring()).cut('\n').0
+  expect first_line.starts_with("? disputed") and first_line.contains("session 0000000c")
+}
+
 test "a tie is announced, and both readings are shown" {
   var writer = ring_after(1)
   writer.restart(0xb)
