@@ -3,6 +3,7 @@
 import random { Rng }
 import ./records { Record, State }
 import ./recovery { recover }
+import ./report
 import ./samples { empty_ring }
 import ./undamaged { Account }
 import ./writer { Event, Slot, Writer }
@@ -235,6 +236,17 @@ fn expect_all_found(writer: Writer, held: [Written]) {
   }
 }
 
+// The current session may lose to another, but the reader of the report has to hear of it.
+fn expect_shown_or_disputed(writer: Writer, session: u32) {
+  var text = List<u8>()
+  ring = writer.ring()
+  _ = report.write_ring(ring, recover(ring), :summary, piece => text.extend(piece))
+  expect text.split('\n').any(line => {
+    (line.starts_with("  start: ") or line.starts_with("? disputed: "))
+      and line.contains("session {session.hex(8)}")
+  })
+}
+
 // Whether the tail is at the first record, and the head is at most a reservation past the last.
 fn has_both_pointers(writer: Writer, timeline: [Record]) -> Bool {
   newest = timeline[timeline.size - 1]
@@ -266,6 +278,7 @@ fn expect_exact_when_frozen(history: History, event: Event) {
     if next.is_in(frozen) { held.push(next) }
     if history.fits_another_history(frozen) and not next.is_in(frozen) {
       expect_all_found(frozen, held)
+      expect_shown_or_disputed(frozen, frozen.session)
     } else {
       expect_exactly(frozen, held)
     }
@@ -318,7 +331,10 @@ test "until a new session has a record, the ring yields what's left of the last 
       expect_exactly(frozen, [first])
     } else if history.fits_another_restart(frozen) {
       expect_all_found(frozen, held)
-      if not history.has_old_session_showing(frozen) { expect_among_readings(frozen, held) }
+      if not history.has_old_session_showing(frozen) {
+        expect_among_readings(frozen, held)
+        expect_shown_or_disputed(frozen, history.writer.session)
+      }
     } else {
       expect_exactly(frozen, held)
     }
@@ -335,6 +351,32 @@ test "whatever the pointers hold, no intact record is lost" (load: Workload, hea
     is_in_timeline =
       found.readings.any(reading => found.timeline(reading).any(r => written.matches(r)))
     expect leftovers.count(record => written.matches(record)) == if is_in_timeline { 0 } else { 1 }
+  }
+}
+
+test "no pointers make the current session a mere leftover, unless an old one shows through" (
+  load: Workload,
+) {
+  history = run(Workload { ..load, restarts: true })
+  if history.has_old_session_showing(history.writer) { return }
+  var writer = copy history.writer
+  positions = history.log.last_items(12).map(entry => u32(entry.end(writer)))
+  for tail in positions {
+    for head in positions {
+      (writer.header.tail, writer.header.head) = (tail, head)
+      expect_shown_or_disputed(writer, writer.session)
+    }
+  }
+}
+
+test "nor does the loss of one of its records" (load: Workload) {
+  history = run(Workload { ..load, restarts: true })
+  held = history.held()
+  if held.size < 2 or history.has_old_session_showing(history.writer) { return }
+  for lost in held {
+    var writer = copy history.writer
+    writer.store(lost.offset, List.filled(lost.size, u8(0xff)))
+    expect_shown_or_disputed(writer, writer.session)
   }
 }
 
