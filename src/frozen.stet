@@ -74,6 +74,13 @@ pub fn looks_discarded(header: Header, ordered: [Record], lap: Lap) -> Bool {
     and header.tail == end_of(ordered[lap.to - 1], header.capacity)
 }
 
+pub fn discarded_laps(header: Header, ordered: [Record], last_laps: [Lap]) -> List<Lap> {
+  proved require laps.are_in_order(last_laps, ordered.size)
+  claim every lap in result { last_laps.has(lap) and looks_discarded(header, ordered, lap) }
+
+  last_laps.filter(lap => looks_discarded(header, ordered, lap))
+}
+
 // The head's reading of a lap that the tail is in too. They differ while a writer is between moving
 // one and the other, and it has overwritten nothing yet.
 fn both_pointers_fit(all: [Reading], lap: Lap) -> Reading? {

@@ -229,6 +229,15 @@ fn History.fits_another_restart(self, frozen: Writer) -> Bool {
   @seems_followed(frozen) or (is_lined_up and @has_old_session_showing(frozen))
 }
 
+// Whether clearing the commit mark of `next` has destroyed an old session's first or last record,
+// so that one session no longer seems to follow another.
+fn History.has_lost_a_link(self, frozen: Writer, next: Written) -> Bool {
+  @remains(@writer).any(entry => {
+    is_last = @log.all(other => other.session != entry.session or other.sequence <= entry.sequence)
+    (entry.sequence == 0 or is_last) and entry.offset != next.offset and not entry.is_in(frozen)
+  })
+}
+
 fn expect_all_found(writer: Writer, held: [Written]) {
   found = recover(writer.ring()).records
   for entry in held {
@@ -331,9 +340,13 @@ test "until a new session has a record, the ring yields what's left of the last 
       expect_exactly(frozen, [first])
     } else if history.fits_another_restart(frozen) {
       expect_all_found(frozen, held)
-      if not history.has_old_session_showing(frozen) {
-        expect_among_readings(frozen, held)
+      is_showing = history.has_old_session_showing(frozen)
+      if not (is_showing and recover(frozen.ring()).readings[0].votes.count() == 3) {
         expect_shown_or_disputed(frozen, history.writer.session)
+      }
+
+      if not is_showing and not history.has_lost_a_link(frozen, first) {
+        expect_among_readings(frozen, held)
       }
     } else {
       expect_exactly(frozen, held)

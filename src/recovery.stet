@@ -26,8 +26,8 @@ pub type Recovery {
   pub readonly records: List<Record>,
   pub readonly readings: List<Reading>,
 
-  // The session that the records favor, if the pointers chose another.
-  pub readonly outvoted_session: u32?,
+  // The sessions that have no reading, but may be the current one.
+  pub readonly rivals: Set<u32>,
 }
   claim are_in_order(@readings, @records.size)
   claim @readings.is_empty() == @records.is_empty()
@@ -83,8 +83,8 @@ pub fn recover(ring: Ring) -> Recovery {
   }
 
   prove every reading in readings { is_candidate(ring.header, found, last_laps, reading) }
-  outvoted_session = outvoted(found, all, readings)
-  Recovery { records: found, readings, outvoted_session }
+  rivals = rivals_of(found, all, readings, frozen.discarded_laps(ring.header, found, last_laps))
+  Recovery { records: found, readings, rivals }
 }
 
 fn choose(header: Header, ordered: [Record], last_laps: [Lap], all: [Reading]) -> List<Reading> {
@@ -121,19 +121,47 @@ fn choose(header: Header, ordered: [Record], last_laps: [Lap], all: [Reading]) -
 
   // Sessions can seem to follow one another all round the ring, so the last one may look old. One
   // witness isn't enough to rule out that the ring is undamaged, and has just discarded it.
-  discarded = last_laps.filter(lap => frozen.looks_discarded(header, ordered, lap))
+  discarded = frozen.discarded_laps(header, ordered, last_laps)
   all.filter(reading => {
     reading.votes.count() == most_votes or discarded.any(lap => lap.from == reading.from)
   })
 }
 
-fn outvoted(ordered: [Record], all: [Reading], readings: [Reading]) -> u32? {
-  proved require are_in_order(all, ordered.size), are_in_order(readings, ordered.size)
+// A session without a reading is a rival if it has as many votes as one, if the records favor it
+// and none that was chosen, or if it may just have been discarded and the vote wasn't unanimous.
+fn rivals_of(ordered: [Record], all: [Reading], chosen: [Reading], discarded: [Lap]) -> Set<u32> {
+  proved require are_in_order(all, ordered.size), are_in_order(chosen, ordered.size)
 
-  chosen = Set.of(readings.map(reading => ordered[reading.from].session))
-  favored =
-    all.filter(reading => reading.votes.records).map(reading => ordered[reading.from].session)
-  if favored.any(session => chosen.has(session)) { none } else { favored.first() }
+  // However the readings were chosen, no session with as many votes goes unmentioned.
+  claim every other in all {
+    if any reading in chosen { reading.votes.count() <= other.votes.count() } {
+      result.has(ordered[other.from].session)
+        or any reading in chosen { ordered[reading.from].session == ordered[other.from].session }
+    }
+  }
+
+  weakest = chosen.min_by(reading => reading.votes.count()) else return Set()
+  shown = sessions_of(ordered, chosen)
+  favored = sessions_of(ordered, all.filter(reading => reading.votes.records))
+  are_records_overruled = not favored.has_any(shown)
+
+  // If every session seems to be followed by another, the records leave them all in the running.
+  rivals = all.filter(other => {
+    other.votes.count() >= weakest.votes.count()
+      or (are_records_overruled and (other.votes.records or favored.is_empty()))
+      or (weakest.votes.count() < 3 and discarded.any(lap => lap.from == other.from))
+  })
+
+  sessions_of(ordered, rivals).difference(shown)
+}
+
+fn sessions_of(ordered: [Record], readings: [Reading]) -> Set<u32> {
+  proved require every reading in readings { reading.to <= ordered.size }
+  claim every session: u32 {
+    result.has(session) == any reading in readings { ordered[reading.from].session == session }
+  }
+
+  Set.of(readings.map(reading => ordered[reading.from].session))
 }
 
 // Whether this could be what was recovered from the ring.

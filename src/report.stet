@@ -56,8 +56,8 @@ fn write_lines<E>(ring: Ring, found: Recovery, detail: Detail, print: fn(Str) fa
     print("  no records")
   }
 
-  if found.outvoted_session is some(session) {
-    print("? disputed: if the pointers are stale, session {session.hex(8)} is the current one")
+  for session in found.rivals {
+    print("? disputed: session {session.hex(8)}, among the leftovers, may be the current one")
   }
 
   count = found.readings.size

@@ -92,7 +92,7 @@ test "pointers from before a restart don't pass off the later session as old" {
 
   writer.header = stale
   expect report_on(writer.ring())
-    .starts_with("? disputed: if the pointers are stale, session 0000000b is the current one\n")
+    .starts_with("? disputed: session 0000000b, among the leftovers, may be the current one\n")
 }
 
 test "nor do they if the later session has just filled the ring" {
@@ -167,8 +167,11 @@ test "a start may have one witness, or none" {
   writer.restart(0xb)
   write_records(edit writer, 3)
   writer.header.tail = 1
-  expect report_on(writer.ring())
-    .starts_with("  start: #0 of session 0000000b, supported by the head alone\n")
+  expect report_on(writer.ring()).starts_with("""
+    ? disputed: session 0000000a, among the leftovers, may be the current one
+      start: #0 of session 0000000b, supported by the head alone
+
+    """)
 
   writer.header.head = 1
   text = report_on(writer.ring())
