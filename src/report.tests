@@ -177,3 +177,16 @@ test "a start may have one witness, or none" {
   text = report_on(writer.ring())
   expect text.starts_with("? AMBIGUOUS") and text.count("by nothing but its being the oldest") == 2
 }
+
+test "a tail that has moved before the head isn't called wrong" {
+  var writer = ring_after(10)
+  writer.header.head = u32(writer.reserve(event([])).offset)
+  expect report_on(writer.ring()).contains("\n? tail 0x000000c8: unconfirmed: ")
+}
+
+test "nor is the head of a new session's first reservation" {
+  var writer = ring_after(10)
+  writer.restart(0xb)
+  _ = writer.reserve(event([]))
+  expect report_on(writer.ring()).contains("\n? head 0x000000ac: unconfirmed: ")
+}
