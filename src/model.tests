@@ -1,6 +1,7 @@
 // Runs several threads against one ring, freezes it, and compares what's recovered with a plain
 // account of what they wrote. The account comes from LAYOUT.md, and uses none of the reader's code.
 import random { Rng }
+import ./pointers
 import ./records { Record, State }
 import ./recovery { recover }
 import ./report
@@ -91,6 +92,12 @@ fn Written.matches(self, record: Record) -> Bool {
   (record.session, record.sequence, record.offset) == (@session, @sequence, @offset)
 }
 
+fn expect_no_pointer_called_wrong(writer: Writer, timeline: [Record], votes: recovery.Votes) {
+  tail = pointers.check_tail(writer.header, timeline, votes)
+  head = pointers.check_head(writer.header, timeline, votes)
+  for verdict in [tail, head] { expect verdict is not :at_record(_) | :inside_record(_) }
+}
+
 fn expect_exactly(writer: Writer, held: [Written]) {
   ring = writer.ring()
   found = recover(ring)
@@ -98,6 +105,7 @@ fn expect_exactly(writer: Writer, held: [Written]) {
   for reading in found.readings {
     timeline = found.timeline(reading)
     expect timeline.size == held.size
+    expect_no_pointer_called_wrong(writer, timeline, reading.votes)
     for i, record in timeline {
       expect held[i].matches(record)
       expect record.state == held[i].state
