@@ -5,21 +5,29 @@ import ./laps { distance, end_of }
 import ./layout { Capacity, Header }
 import ./marks
 import ./records { Record }
-import ./recovery { Votes, is_position }
+import ./recovery { Votes, is_position, released_count }
 
 // The numbers are sequence numbers, apart from that of `reserving`, which is in bytes.
 pub type Verdict =
   | confirmed
   | reserving(Int)  // The head is past space that a writer had taken, and not yet written.
+  | may_be_moving   // A writer that holds the lock could have just put it there.
   | impossible      // It's outside the ring, or not a multiple of 4.
   | at_record(u32)
   | inside_record(u32)
   | at_no_record
 
 pub fn check_tail(header: Header, timeline: [Record], votes: Votes) -> Verdict {
+  require not timeline.is_empty()
   proved require marks.all_fit(timeline, header.capacity)
 
-  if votes.tail { :confirmed } else { locate(header.tail, timeline, header.capacity) }
+  if votes.tail { return :confirmed }
+
+  // A new session's first write moves the tail to the end of the last one.
+  end = end_of(timeline[timeline.size - 1], header.capacity)
+  is_restarting = header.tail == end and (header.head == end or is_past_a_record(header, end))
+  if is_restarting or released_count(header, timeline) is not none { return :may_be_moving }
+  locate(header.tail, timeline, header.capacity)
 }
 
 pub fn check_head(header: Header, timeline: [Record], votes: Votes) -> Verdict {
@@ -33,7 +41,17 @@ pub fn check_head(header: Header, timeline: [Record], votes: Votes) -> Verdict {
     return :reserving(distance(end, header.head, header.capacity))
   }
 
+  if is_past_a_record(header, end) { return :may_be_moving }
   locate(header.head, timeline, header.capacity)
+}
+
+// Whether one record could fill the space from `end` to the head.
+fn is_past_a_record(header: Header, end: Int) -> Bool {
+  proved require 0 <= end < header.capacity
+
+  if not is_position(header.head, header.capacity) { return false }
+  size = distance(end, header.head, header.capacity)
+  records.min_length <= size <= records.largest_size(header.capacity)
 }
 
 // Both pointers of a ring that was never written to are 0.

@@ -22,7 +22,7 @@ test "right pointers are confirmed" {
 }
 
 test "a wrong pointer is placed among the records" {
-  expect verdicts(with_pointers(200, 144)) == (:at_record(5), :confirmed)
+  expect verdicts(with_pointers(24, 144)) == (:at_record(7), :confirmed)
   expect verdicts(with_pointers(160, 104)) == (:confirmed, :at_record(9))
   expect verdicts(with_pointers(0, 140)) == (:inside_record(6), :inside_record(9))
   expect verdicts(with_pointers(144, 156)) == (:at_no_record, :at_no_record)
@@ -33,6 +33,13 @@ test "a head may be past a reservation" {
   var writer = ring_after(10)
   _ = writer.reserve(event([0; 30]))
   expect verdicts(writer) == (:confirmed, :reserving(60))
+}
+
+test "a pointer is only excused within one record's reach" {
+  expect verdicts(with_pointers(each(200, 240), 144)) == (:may_be_moving, :confirmed)
+  expect verdicts(with_pointers(144, each(172, 208))) == (:may_be_moving, :may_be_moving)
+  expect verdicts(with_pointers(144, 168)) == (:at_no_record, :inside_record(4))
+  expect verdicts(with_pointers(144, 212)) == (:at_no_record, :inside_record(5))
 }
 
 test "an unused ring's pointers are 0" {

@@ -323,7 +323,9 @@ fn candidates(header: Header, ordered: [Record], last_laps: [Lap]) -> List<Readi
 
 // How many of a lap's records the tail has passed, if a writer could have moved it there to make
 // room for one more record. A tail that's further on than that can only be wrong.
-fn released_count(header: Header, lap: [Record]) -> Size? {
+pub fn released_count(header: Header, lap: [Record]) -> Size? {
+  proved require marks.all_fit(lap, header.capacity)
+
   count = try lap.find_where(record => record.offset == header.tail)
   if count == 0 { return none }
   room = room_before(lap, count - 1, header.capacity)
@@ -332,11 +334,15 @@ fn released_count(header: Header, lap: [Record]) -> Size? {
 
 // The bytes from the end of a lap's newest record to the start of the one at `index`.
 fn room_before(lap: [Record], index: Size, capacity: Capacity) -> Int {
+  proved require index < lap.size and lap[index].offset < capacity
+
   distance(end_of(lap[lap.size - 1], capacity), lap[index].offset, capacity)
 }
 
 // Whether the head is where a writer would have left it, if `start` is the oldest record it holds.
 fn head_supports(header: Header, lap: [Record], start: Size) -> Bool {
+  proved require start < lap.size and marks.all_fit(lap, header.capacity)
+
   if not is_position(header.head, header.capacity) { return false }
   reserved = distance(end_of(lap[lap.size - 1], header.capacity), header.head, header.capacity)
   if reserved == 0 { return start == 0 }

@@ -162,6 +162,7 @@ fn pointer_line(name: Str, pointer: u32, verdict: Verdict) -> Text {
   finding = match verdict {
     :confirmed => return "  {name} 0x{pointer.hex(8)}: confirmed"
     :reserving(size) => "{size} bytes were reserved for a record that is unwritten or lost"
+    :may_be_moving => "unconfirmed: a writer had just moved it, or it is wrong, or records are lost"
     :impossible => "wrong: no record can begin there"
     :at_record(sequence) => "wrong: it points to #{sequence}"
     :inside_record(sequence) => "wrong: it points inside #{sequence}"
