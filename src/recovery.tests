@@ -218,3 +218,17 @@ test "a tie: a third session's first reservation looks like stale pointers of th
   expect writer.header == ring_after(1, capacity: 280).header
   expect readings_of(writer) == [[0, 1, 2], [0, 1, 2, 3]]
 }
+
+test "of two laps that are equally wide, neither is the widest for having a lower session number" {
+  var writer = ring_after(10, capacity: 400)
+  earlier = copy writer.area[80..120]
+  for session in each([1, 2], [2, 1]) {
+    writer.restart(u32(session))
+    write_records(edit writer, 5)
+    writer.store(writer.held[0].offset, [0; 40])
+  }
+
+  writer.store(80, earlier)
+  (writer.header.head, writer.header.tail) = (0xffff_ffff, 0xffff_ffff)
+  expect readings_of(writer).sorted() == [[1, 2, 3, 4], [1, 3, 4], [2]]
+}
