@@ -48,6 +48,35 @@ test "every record is in the report, and none looks complete unless it's committ
   }
 }
 
+data Place { session: Few, is_first: Bool }
+
+// Fills the ring with records of one size, and returns where the readings start and who the rivals
+// are. The sessions' numbers in the ring are scrambled by `mask`.
+fn outcome(places: [Place; 8], tail: u8, head: u8, mask: u32) -> (Set<Int>, Set<u32>) {
+  var writer = empty_ring()
+  for i, place in places {
+    writer.restart(u32(place.session) ^ mask)
+    is_first = place.is_first and places[..i].all(other => other.session != place.session)
+    writer.next_sequence = if is_first { 0 } else { u32(i + 1) }
+    writer.write(event("word".bytes))
+  }
+
+  (writer.header.tail, writer.header.head) = (u32(tail % 16) * 32, u32(head % 16) * 32)
+  found = recovery.recover(writer.ring())
+  starts = found.readings.map(reading => Int(found.records[reading.from].offset))
+  (Set.of(starts), Set.of(found.rivals.map(session => session ^ mask)))
+}
+
+test "sessions' numbers are random, so they decide nothing" (
+  places: [Place; 8],
+  tail: u8,
+  head: u8,
+) {
+  for mask in 1..4 {
+    expect outcome(places, tail, head, u32(mask)) == outcome(places, tail, head, 0)
+  }
+}
+
 // Comparing every session with every other would run out of time.
 test "a ring in which each of 30,000 sessions is a rival" {
   var writer = empty_ring(30_000 * 28)
