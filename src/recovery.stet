@@ -364,9 +364,13 @@ fn vote_of_records(ordered: [Record], last_laps: [Lap], capacity: Capacity) -> L
   proved require laps.are_in_order(last_laps, ordered.size)
 
   var votes = laps.are_followed(ordered, last_laps, capacity).map(is_followed => not is_followed)
-  var widest: Lap? = none
+  var widest: Lap? = none, width = 0
   for i, lap in last_laps {
-    if votes[i] and lap.size > (widest?.size else 0) { widest = lap }
+    if not votes[i] or lap.size < width { continue }
+
+    // Laps are in the order of their random session numbers, which mustn't settle a tie.
+    widest = if lap.size > width { lap } else { none }
+    width = lap.size
   }
 
   outer = widest else return votes
