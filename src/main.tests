@@ -77,6 +77,23 @@ test "a ring header in a committed message isn't a ring, even after the wrap" wi
   })
 }
 
+test "nor is the magic anywhere in a ring's own name" with scenarios {
+  var writer = ring_after(1)
+  writer.header.name = concat(["x".repeat(each(0..=8)), "TRCRING1"])
+  with_tool(() => {
+    result = run_command("scan -", input: writer.image())
+    expect result.stdout.ends_with("1 ring, 0 with doubtful parts, 0 more not read\n")
+    expect result.exit_code == 0
+  })
+}
+
+test "but a ring that has overwritten another's pointers is found" with scenarios {
+  with_tool(() => {
+    image = empty_ring().image()[..36] + ring_after(1).image()
+    expect run_command("scan -", input: image).stdout.contains("ring 2 \"test\" at 0x00000024")
+  })
+}
+
 // Only a commit mark shows that these bytes are a message. They may be a ring that took its memory.
 test "a ring header in a message that isn't committed is reported" with scenarios {
   var writer = empty_ring(2048)
