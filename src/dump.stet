@@ -17,7 +17,11 @@ const max_overlap = 16
 
 // A ring that the search is still inside. `quoted` has the places where one of its committed
 // messages holds the magic, which aren't rings. All positions are in the dump.
-type Enclosing { number: Int, end: Int, quoted: Set<Int> }
+type Enclosing { number: Int, name_end: Int, end: Int, quoted: Set<Int> }
+
+// Whether one of the ring's checksums shows that the magic here is just part of its name or a
+// message.
+fn Enclosing.vouches_for(self, at: Int) -> Bool { at < @name_end or @quoted.has(at) }
 
 type Scanner { detail: Detail, totals: Totals = Totals {}, enclosing: List<Enclosing> = [] }
 
@@ -39,7 +43,7 @@ pub fn scan(take input: io.Reader, detail: Detail, add: fn([u8]) fails io.Error)
 fn Scanner.visit(edit self, edit input: io.Reader, add: fn([u8]) fails io.Error) {
   at = input.position()
   @enclosing.retain(outer => outer.end > at)
-  if @enclosing.any(outer => outer.quoted.has(at)) { return }
+  if @enclosing.any(outer => outer.vouches_for(at)) { return }
 
   _ = input.fill(header_size)
   header =
@@ -71,6 +75,7 @@ fn Scanner.read_ring(edit self, at: Int, ring: Ring, add: fn([u8]) fails io.Erro
   area_at = at + header_size
   @enclosing.push(Enclosing {
     number: @totals.rings,
+    name_end: at + layout.checksum_at,
     end: area_at + ring.header.capacity,
     quoted: Set.of(quoted_magic(ring, found.records).map(offset => area_at + offset)),
   })

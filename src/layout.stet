@@ -9,7 +9,7 @@ pub const min_capacity = 256
 pub const max_capacity = 256 << 20
 
 const name_size = 16
-const checksum_at = 32
+pub const checksum_at = 32
 
 pub type Capacity = Int
   where min_capacity <= it <= max_capacity and it % 4 == 0,
