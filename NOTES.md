@@ -1,12 +1,21 @@
 # Notes
 
 ## Open questions about the spec
-- **What if the same bytes fit two histories?** Then rule 1 can't hold for both. It only arises if a
-  thread was frozen in steps 1 to 4 of LAYOUT.md, and earlier sessions line up with the pointers:
-  one began exactly where the last ends, or one shows through a message that was never written.
-  The timeline may then be an earlier session's, or a tie, and the rest are leftovers. Likewise, a
-  damaged ring that happens to look undamaged is read as if it were. A session number that counts
-  up, or one in the header, would settle it, but that changes the layout.
+- **What if the same bytes fit two histories?** Then rules 1 and 3 can't both hold. It arises when
+  earlier sessions line up with the pointers: they lie end to end round the ring, or one shows
+  through a message that was never written. A session that both pointers fit is then usually the
+  only timeline, and the other is named as `disputed`. The alternative is `AMBIGUOUS`, even for some
+  undamaged rings at rest. So a ring that's frozen in steps 1 to 4 of LAYOUT.md can still give a
+  tie, or an earlier session's timeline, and if that session shows through, it may go undisputed. A
+  session number that counts up, or one in the header, would settle it, but that changes the layout.
+- **Should an undamaged ring ever be `disputed`?** It is, with exit code 1, if another session seems
+  to follow the current one, since pointers from before a restart give the same bytes. The
+  alternative is to trust the pointers, and pass some stale rings as clean.
+- **Are two stale pointers one witness or two?** Two. If both are from before a restart, the earlier
+  session is the timeline, and the later one is `disputed` and among the leftovers. If they were
+  one, it would be a tie.
+- **Should a ring with a damaged header be read?** It's only listed, though its records may be
+  intact. If just the name or the checksum is damaged, the begin marks could vouch for the rest.
 - **What is evidence, and when is it equal?** The spec doesn't say. The tail, the head and the
   records themselves have one vote each. The number of records and their times don't vote: a long
   trace is no likelier to be the current one than a short one, and each session has its own clock.
@@ -30,13 +39,15 @@
 - Until a new session has a record, the timeline is what's left of the last session. A record that
   the new one has begun to overwrite is shown as lost, corrupt or unfinished.
 - A pointer that's caught between steps 1 and 2, or in a new session's first reservation, can't be
-  told from a wrong one. It's reported as wrong or unconfirmed, though the timeline is right.
-- If both pointers choose a session that another seems to follow, they win, and the report marks
-  the ring `disputed`. It can't tell that from a session that happens to end where an old one began,
-  or from an old one that shows through unfinished records, so an undamaged ring can be `disputed`.
+  told from a wrong one. It's reported as unconfirmed.
+- If the pointers fit a new session's first write after a lap that looks old, and no start has two
+  votes, that lap ties with the starts that have the most.
+- A session with no timeline is named as `disputed` if it has as many votes as a timeline, if the
+  records favor it and no timeline, if they favor no session at all, or if the pointers fit a new
+  session's first write after it and a timeline has fewer than three votes.
 - Leftovers alone don't make a ring doubtful, since an undamaged ring has them after a restart.
 - A ring whose id, capacity or name is damaged is listed as not read, as is any other `TRCRING1` in
-  the dump. One that's inside a committed message is ignored.
+  the dump. One that's inside a ring's name or a committed message is ignored.
 - A ring inside another's memory is read too. One that's inside 16 others is only listed, so that a
   pile of headers can't take quadratic time. To read it, pipe in the dump from its offset.
 - A ring that the end of the dump cuts off is read as far as it goes.
