@@ -1,7 +1,9 @@
 // These tests run the real main on a simulated machine.
 import tasks
 import server/scenarios { CommandResult, read_file, read_file_bytes, run_command, write_file }
-import ./samples { empty_ring, event, ring_after }
+import ./layout { Header }
+import ./samples { empty_ring, event, net_ring, ring_after, send_part, write_message }
+import ./writer { Event, Writer }
 
 fn with_tool(scene: fn()) { scenarios.run(main, autostart: false, scene) }
 
@@ -44,6 +46,138 @@ test "doubts, a damaged header or no rings at all give exit code 1" with scenari
 
     stdout = "0 bytes scanned: 0 rings, 0 with doubtful parts, 0 more not read\n"
     expect run_command("scan -") == CommandResult { exit_code: 1, stdout }
+  })
+}
+
+const warning = "? damaged header: the name and the size may be wrong\n"
+
+fn with_byte(take image: List<u8>, at: Size, byte: u8) -> List<u8> {
+  image[at] = byte
+  image
+}
+
+// The ring's image, in which the second letter of its name has become an a.
+fn misnamed(writer: Writer) -> List<u8> { with_byte(writer.image(), 17, 'a') }
+
+fn opened_and_sent() -> Writer {
+  var writer = net_ring()
+  write_message(edit writer, 516, "open")
+  writer.write(Event { thread: 2, micros: 2168, message: "send".bytes })
+  writer
+}
+
+test "a ring with a flipped bit in its name is read, with a warning" with scenarios {
+  stdout = """
+    ring 1 "nat" at 0x00000000, 256 bytes
+    ? damaged header: the name and the size may be wrong
+      start: #0 of session 0000000a, supported by the tail, the head and the records
+      tail 0x00000000: confirmed
+      head 0x00000040: confirmed
+      timeline: 2 committed
+        0x00000000  #0  0.000516s  thread 1  "open"
+        0x00000020  #1  0.002168s  thread 2  "send"
+
+    300 bytes scanned: 1 ring, 1 with doubtful parts, 0 more not read
+
+    """
+  with_tool(() => {
+    expect run_command("scan -", input: misnamed(opened_and_sent()))
+      == CommandResult { exit_code: 1, stdout }
+  })
+}
+
+test "a summary warns of a damaged checksum, and a ring with two doubts counts once"
+    with scenarios {
+  var writer = net_ring()
+  write_message(edit writer, 516, "open")
+  slot = writer.reserve(Event { thread: 2, micros: 2168, message: "send".bytes })
+  writer.begin(slot)
+  writer.fill(slot, 2)
+  stdout = """
+    ring 1 "net" at 0x00000000, 256 bytes
+    ? damaged header: the name and the size may be wrong
+      start: #0 of session 0000000a, supported by the tail, the head and the records
+      tail 0x00000000: confirmed
+      head 0x00000040: confirmed
+      timeline: 1 committed, 1 unfinished
+    ?   0x00000020  #1  0.002168s  thread 2  UNFINISHED, raw bytes "se\\x00\\x00"
+
+    300 bytes scanned: 1 ring, 1 with doubtful parts, 0 more not read
+
+    """
+  with_tool(() => {
+    expect run_command("scan --summary -", input: with_byte(writer.image(), 33, 0x16))
+      == CommandResult { exit_code: 1, stdout }
+  })
+}
+
+test "a wrong capacity is taken as it stands" with scenarios {
+  var writer = net_ring()
+  write_message(edit writer, 516, "open")
+  for i, micros in [2150, 3190, 4438, 4946] { send_part(edit writer, micros, i + 1) }
+  image = concat([with_byte(writer.image(), 12, 32), ".".repeat(32)])
+  stdout = """
+    ring 1 "net" at 0x00000000, 288 bytes
+    ? damaged header: the name and the size may be wrong
+      start: #1 of session 0000000a, supported by the tail, the head and the records
+      tail 0x00000020: confirmed
+    ? head 0x00000020: 32 bytes were reserved for a record that is unwritten or lost
+      timeline: 3 committed, 1 corrupt
+        0x00000020  #1  0.002150s  thread 1  "send part 1........................."
+        0x00000060  #2  0.003190s  thread 1  "send part 2........................."
+        0x000000a0  #3  0.004438s  thread 1  "send part 3........................."
+    ?   0x000000e0  #4  0.004946s  thread 1  CORRUPT, raw bytes "send par{".".repeat(28)}"
+
+    332 bytes scanned: 1 ring, 1 with doubtful parts, 0 more not read
+
+    """
+  with_tool(() => {
+    expect run_command("scan -", input: image) == CommandResult { exit_code: 1, stdout }
+  })
+}
+
+test "a header with a damaged id or an illegal capacity is only listed" with scenarios {
+  image = opened_and_sent().image()
+  stdout = """
+    ? not read: the ring header at 0x00000000 is damaged or cut off
+
+    ? not read: the ring header at 0x0000012c is damaged or cut off
+
+    600 bytes scanned: 0 rings, 0 with doubtful parts, 2 more not read
+
+    """
+  with_tool(() => {
+    expect run_command("scan -", input: with_byte(image, 8, 0x44) + with_byte(image, 12, 1))
+      == CommandResult { exit_code: 1, stdout }
+  })
+}
+
+fn lone_record_at(offset: u32, capacity: layout.Capacity) -> Writer {
+  var writer = Writer(Header { id: 0x16, capacity, name: "net".bytes, head: offset }, 0xa)
+  writer.next_sequence = 99
+  write_message(edit writer, 613, "last")
+  writer.header.tail = 0
+  writer
+}
+
+test "a damaged header needs a record that begins in the first 4,096 bytes" with scenarios {
+  image = misnamed(lone_record_at(4092, 4352)) + misnamed(lone_record_at(4096, 4352))
+  stdout = """
+    ring 1 "nat" at 0x00000000, 4352 bytes
+    ? damaged header: the name and the size may be wrong
+      start: #99 of session 0000000a, supported by the head and the records
+    ? tail 0x00000000: unconfirmed: it is wrong, or records at that end of the timeline are lost
+      head 0x0000101c: confirmed
+      timeline: 1 committed
+        0x00000ffc  #99  0.000613s  thread 1  "last"
+
+    ? not read: the ring header at 0x0000112c is damaged or cut off
+
+    8792 bytes scanned: 1 ring, 1 with doubtful parts, 1 more not read
+
+    """
+  with_tool(() => {
+    expect run_command("scan -", input: image) == CommandResult { exit_code: 1, stdout }
   })
 }
 

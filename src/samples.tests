@@ -20,3 +20,16 @@ pub fn ring_after(count: Size, capacity: layout.Capacity = 256) -> Writer {
   write_records(edit ring, count)
   ring
 }
+
+pub fn net_ring() -> Writer {
+  Writer(Header { id: 4, capacity: 256, name: "net".bytes }, 0xa)
+}
+
+pub fn write_message(edit ring: Writer, micros: Int, message: Str) {
+  ring.write(Event { thread: 1, micros, message: message.bytes })
+}
+
+// Writes a record of 64 bytes, the largest that a ring of 256 can have.
+pub fn send_part(edit ring: Writer, micros: Int, number: Int) {
+  write_message(edit ring, micros, "send part {number}".pad_end(36, '.'))
+}
