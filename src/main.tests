@@ -181,6 +181,84 @@ test "a damaged header needs a record that begins in the first 4,096 bytes" with
   })
 }
 
+fn after_title(report: Str) -> Str { report.cut('\n').1 else panic("a report has a last line") }
+
+// Bytes 16 to 35 of a header are its name and its checksum.
+type NameOrChecksumBit = Int where 16 * 8 <= it < 36 * 8
+
+// A CRC-32C notices any three flipped bits.
+type FlippedBits = List<NameOrChecksumBit> where 1 <= it.size <= 3
+
+test "damage to a name or a checksum adds a warning, and changes no record" (
+  bits: FlippedBits,
+  seed: u64,
+  damage: Damage,
+  is_large: Bool,
+  is_summary: Bool,
+  cut: u8,
+) with scenarios {
+  whole = practice.make(seed, if is_large { 5000 } else { 1024 }, damage).image
+  intact = whole[..whole.size - cut]
+  var damaged = copy intact
+  for bit in Set.of(bits) { damaged[bit / 8] ^= u8(1) << (bit % 8) }
+  command = if is_summary { "scan --summary -" } else { "scan -" }
+  with_tool(() => {
+    plain = run_command(command, input: intact).stdout
+    result = run_command(command, input: damaged)
+    expect result.exit_code == 1 and not plain.contains(warning)
+    expect after_title(result.stdout)
+      == warning + after_title(plain).replace("0 with doubtful", "1 with doubtful")
+  })
+}
+
+test "the record that vouches for a header may wrap, or be cut off after 24 bytes" with scenarios {
+  capacity = each(256, 4096, 4100, 4112, 4116, 4120)
+  with_tool(() => {
+    for offset in [0, 4, 236, 252, 4072, 4076, 4092, 4096, 4112] {
+      if offset >= capacity { continue }
+      image = misnamed(lone_record_at(u32(offset), capacity))
+      needed = min(44 + offset + 24, image.size)
+      for size in [needed - 1, needed, image.size] {
+        report = run_command("scan -", input: image[..size]).stdout
+        is_read = offset < 4096 and size >= needed
+        expect (report.contains(warning), report.contains("? not read")) == (is_read, not is_read)
+      }
+    }
+  })
+}
+
+test "the magic in a damaged name isn't ignored, but in a committed message it is" with scenarios {
+  var writer = empty_ring()
+  writer.header.name = "netTRCRING1".bytes
+  writer.write(event("TRCRING1".bytes))
+  with_tool(() => {
+    report = run_command("scan -", input: misnamed(writer)).stdout
+    expect report.contains("? not read: the ring header at 0x00000013 is damaged or cut off\n")
+    expect report.ends_with("1 ring, 1 with doubtful parts, 1 more not read\n")
+  })
+}
+
+test "a ring that has overwritten another's name is found, and warns before all else"
+    with scenarios {
+  var image = ring_after(20, capacity: 1000).image()
+  image[16..316].copy_from(misnamed(opened_and_sent()))
+  with_tool(() => {
+    report = run_command("scan -", input: image).stdout
+    expect report.contains("at 0x00000010, 256 bytes\n{warning}  lies inside ring 1\n")
+    expect report.ends_with("2 rings, 2 with doubtful parts, 0 more not read\n")
+  })
+}
+
+test "a pile of damaged headers is read no deeper than any other" with scenarios {
+  vouched = misnamed(ring_after(1, capacity: 4096))[..84]
+  pile = vouched.repeat(20) + with_byte(vouched, 8, 0x44)
+  with_tool(() => {
+    report = run_command("scan -", input: pile).stdout
+    expect report.count(warning) == 16 and report.count("lies inside 16 other rings") == 4
+    expect report.ends_with("16 rings, 16 with doubtful parts, 5 more not read\n")
+  })
+}
+
 test "a ring is found when its header straddles two reads" with scenarios {
   with_tool(() => {
     for at in 4096 - 48..=4096 {
