@@ -14,8 +14,6 @@
 - **Are two stale pointers one witness or two?** Two. If both are from before a restart, the earlier
   session is the timeline, and the later one is `disputed` and among the leftovers. If they were
   one, it would be a tie.
-- **Should a ring with a damaged header be read?** It's only listed, though its records may be
-  intact. If just the name or the checksum is damaged, the begin marks could vouch for the rest.
 - **What is evidence, and when is it equal?** The spec doesn't say. The tail, the head and the
   records themselves have one vote each. The number of records and their times don't vote: a long
   trace is no likelier to be the current one than a short one, and each session has its own clock.
@@ -30,8 +28,11 @@
 3. If the evidence supports two starting points equally, the report shows both and says so.
 4. Wrong pointers never hide an intact record: every one is in the report.
 5. A record from an older lap is never mixed in among the current ones.
-6. No dump, however damaged or large, crashes or hangs the command, and it's read only once.
+6. No dump, however large, and even if it's full of damaged headers, crashes or hangs the command,
+   and it's read only once.
 7. Making a practice dump never destroys a real one.
+8. A ring that's read despite a damaged header always says so. If only its name or checksum is
+   damaged, it yields just the records that it would have yielded anyway.
 
 ## Other rules
 - Intact records that the tail has passed stay in the timeline, unless the head confirms that they
@@ -46,8 +47,13 @@
   records favor it and no timeline, if they favor no session at all, or if the pointers fit a new
   session's first write after it and a timeline has fewer than three votes.
 - Leftovers alone don't make a ring doubtful, since an undamaged ring has them after a restart.
-- A ring whose id, capacity or name is damaged is listed as not read, as is any other `TRCRING1` in
-  the dump. One that's inside a ring's name or a committed message is ignored.
+- A whole header that fails its checksum is read as it stands, if its capacity is legal and a record
+  with its id begins in the first 4,096 bytes of its data area. That record may be in any state, but
+  needs its first 24 bytes and a length that the capacity allows. No field is repaired or guessed.
+- Such a ring is doubtful, and says so straight after its title. It's otherwise like any other, so
+  the rings within its stated size lie inside it, and it counts toward the 16 below.
+- Any other `TRCRING1` in the dump is listed as not read. One that's in the name of an undamaged
+  header, or in a committed message, is ignored.
 - A ring inside another's memory is read too. One that's inside 16 others is only listed, so that a
   pile of headers can't take quadratic time. To read it, pipe in the dump from its offset.
 - A ring that the end of the dump cuts off is read as far as it goes.

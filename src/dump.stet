@@ -15,13 +15,14 @@ pub fn Totals.is_clean(self) -> Bool { @rings > 0 and @doubtful == 0 and @unread
 // its whole capacity to read, so without this limit a pile of headers would take quadratic time.
 const max_overlap = 16
 
-// A ring that the search is still inside. `quoted` has the places where one of its committed
-// messages holds the magic, which aren't rings. All positions are in the dump.
-type Enclosing { number: Int, name_end: Int, end: Int, quoted: Set<Int> }
+// A ring that the search is still inside. Its header's checksum vouches for the bytes before
+// `checked_end`, and `quoted` has the places where one of its committed messages holds the magic.
+// All positions are in the dump.
+type Enclosing { number: Int, checked_end: Int, end: Int, quoted: Set<Int> }
 
 // Whether one of the ring's checksums shows that the magic here is just part of its name or a
 // message.
-fn Enclosing.vouches_for(self, at: Int) -> Bool { at < @name_end or @quoted.has(at) }
+fn Enclosing.vouches_for(self, at: Int) -> Bool { at < @checked_end or @quoted.has(at) }
 
 type Scanner { detail: Detail, totals: Totals = Totals {}, enclosing: List<Enclosing> = [] }
 
@@ -45,17 +46,31 @@ fn Scanner.visit(edit self, edit input: io.Reader, add: fn([u8]) fails io.Error)
   @enclosing.retain(outer => outer.end > at)
   if @enclosing.any(outer => outer.vouches_for(at)) { return }
 
-  _ = input.fill(header_size)
-  header =
-    layout.parse_header(input.buffered()) else return @pass_over(at, "is damaged or cut off", add)
-
+  header = peek_header(edit input) else return @pass_over(at, "is damaged or cut off", add)
   if @enclosing.size >= max_overlap {
     return @pass_over(at, "lies inside {max_overlap} other rings", add)
   }
 
   _ = input.fill(header_size + header.capacity)
-  ring = Ring { header, area: input.buffered()[header_size..].first_items(header.capacity) }
-  @read_ring(at, ring, add)
+  @read_ring(at, buffered_ring(input, header), add)
+}
+
+// The header at the input's position, if its checksum or an early record vouches for it.
+fn peek_header(edit input: io.Reader) -> Header? {
+  _ = input.fill(header_size)
+  header = try layout.parse_header(input.buffered())
+  if not header.is_damaged { return header }
+
+  // Filling its whole capacity would let a stray magic cost as much memory as the largest ring.
+  _ = input.fill(header_size + min(header.capacity, records.early_size))
+  if buffered_ring(input, header).has_early_record() { header } else { none }
+}
+
+// As much of the ring at the input's position as has been read.
+fn buffered_ring(input: io.Reader, header: Header) -> Ring {
+  require input.buffered().size >= header_size
+
+  Ring { header, area: input.buffered()[header_size..].first_items(header.capacity) }
 }
 
 fn Scanner.pass_over(edit self, at: Int, reason: Str, add: fn([u8]) fails io.Error) {
@@ -65,17 +80,18 @@ fn Scanner.pass_over(edit self, at: Int, reason: Str, add: fn([u8]) fails io.Err
 
 fn Scanner.read_ring(edit self, at: Int, ring: Ring, add: fn([u8]) fails io.Error) {
   @totals.rings += 1
-  add(title(@totals.rings, at, ring.header))
+  add(heading(@totals.rings, at, ring.header))
   if @enclosing.last() is some(outer) { add("  lies inside ring {outer.number}\n") }
 
   found = recovery.recover(ring)
-  if report.write_ring(ring, found, @detail, add) { @totals.doubtful += 1 }
+  has_doubts = report.write_ring(ring, found, @detail, add)
+  if has_doubts or ring.header.is_damaged { @totals.doubtful += 1 }
   add("\n")
 
   area_at = at + header_size
   @enclosing.push(Enclosing {
     number: @totals.rings,
-    name_end: at + layout.checksum_at,
+    checked_end: if ring.header.is_damaged { at } else { at + layout.checksum_at },
     end: area_at + ring.header.capacity,
     quoted: Set.of(quoted_magic(ring, found.records).map(offset => area_at + offset)),
   })
@@ -111,8 +127,15 @@ fn skip_to_magic(edit input: io.Reader) -> Bool {
   false
 }
 
-fn title(number: Int, at: Int, header: Header) -> Text {
-  var line = "ring {number} "
-  report.add_quoted(edit line, header.name)
-  line + " at 0x{at.hex(8)}, {header.capacity} bytes\n"
+const damage_warning = "? damaged header: the name and the size may be wrong\n"
+
+// A ring's title, and any warning about what that says.
+fn heading(number: Int, at: Int, header: Header) -> Text {
+  claim result.bytes.ends_with(damage_warning) == header.is_damaged
+
+  var text = "ring {number} "
+  report.add_quoted(edit text, header.name)
+  text.add(" at 0x{at.hex(8)}, {header.capacity} bytes\n")
+  if header.is_damaged { text.add(damage_warning) }
+  text
 }

@@ -18,12 +18,32 @@ pub type Capacity = Int
 pub type Name = List<u8> where it.size <= name_size
 
 // The pointers are as they were found, so they may hold any value.
-pub data Header { id: u32, capacity: Capacity, name: Name, head: u32 = 0, tail: u32 = 0 }
+pub data Header {
+  id: u32,
+  capacity: Capacity,
+  name: Name,
+  head: u32 = 0,
+  tail: u32 = 0,
+  is_damaged: Bool = false,  // It was found with a checksum that doesn't match.
+}
 
-// Reads the header at the start of `bytes`. Returns none if it's damaged or cut short.
+// Reads the header at the start of `bytes` as it stands. Returns none if it's cut short, or its
+// capacity is illegal.
 pub fn parse_header(bytes: [u8]) -> Header? {
+  // The name and the checksum decide neither whether it's parsed, nor where records are looked for.
+  claim (result is not none)
+    == (bytes.size >= 44
+      and bytes.starts_with(magic)
+      and Capacity.of(bytes.load_le32(12)) is not none)
+  claim if result is some(header) {
+    header.id == bytes.load_le32(8)
+      and header.capacity == bytes.load_le32(12)
+      and header.head == bytes.load_le32(36)
+      and header.tail == bytes.load_le32(40)
+      and header.is_damaged == (bytes.load_le32(32) != crc.crc32c_of(0, bytes[..32]))
+  }
+
   if bytes.size < header_size or not bytes.starts_with(magic) { return none }
-  if bytes.load_le32(checksum_at) != crc.crc32c(0, bytes[..checksum_at]) { return none }
 
   name = bytes[16..16 + name_size]
   Header {
@@ -32,6 +52,7 @@ pub fn parse_header(bytes: [u8]) -> Header? {
     name: name[..name.find_or_end(0)],
     head: bytes.load_le32(36),
     tail: bytes.load_le32(40),
+    is_damaged: bytes.load_le32(checksum_at) != crc.crc32c(0, bytes[..checksum_at]),
   }
 }
 

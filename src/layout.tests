@@ -15,11 +15,13 @@ test "a header reads back, whatever its pointers hold" (id: u32, head: u32, tail
   expect parse_header(header.encode()) == header
 }
 
-test "a flipped bit in the fixed fields is refused" {
+test "a flipped bit in the fixed fields is marked as damage, or leaves no header at all" {
   for bit in 0..36 * 8 {
     var bytes = sample().encode()
     bytes[bit / 8] ^= u8(1) << (bit % 8)
-    expect parse_header(bytes) is none
+    capacity = bytes.load_le32(12)
+    is_header = bit >= 8 * 8 and 256 <= capacity <= 256 << 20 and capacity % 4 == 0
+    expect parse_header(bytes)?.is_damaged == if is_header { true } else { none }
   }
 }
 

@@ -33,7 +33,7 @@ test "a clean dump, from a file or a pipe" with scenarios {
 test "doubts, a damaged header or no rings at all give exit code 1" with scenarios {
   var wrong_tail = ring_after(3), damaged = ring_after(3).image()
   wrong_tail.header.tail = 4
-  damaged[13] = 9
+  damaged[9] = 9
   with_tool(() => {
     doubtful = run_command("scan -", input: ring_after(9).image() + wrong_tail.image())
     expect doubtful.exit_code == 1

@@ -9,6 +9,12 @@ pub const prefix_size = 24  // The fields that come before the message.
 pub const min_length = 28
 pub const max_length = 1024
 
+// A record that begins before this offset vouches for a damaged header.
+const early_end = 4096
+
+// The bytes of a data area that it takes to find such a record, which begins at a multiple of 4.
+pub const early_size = early_end - 4 + prefix_size
+
 pub type Offset = Int where 0 <= it < layout.max_capacity
 pub type Length = u16 where min_length <= it <= max_length
 pub type Micros = Int where 0 <= it < 1 << 56
@@ -110,12 +116,29 @@ fn parse_record(header: Header, offset: Offset, bytes: [u8]) -> Record? {
 
 // Returns `size` bytes from `offset`, rejoined across the wrap, or fewer if the dump ends first.
 fn Ring.rejoin(self, offset: Offset, size: Int) -> List<u8> {
-  require offset <= @area.size, 0 <= size <= max_length * 2
+  require offset <= @area.size, 0 <= size <= early_size
   claim result == marks.bytes_from(self, offset)[..min(size, marks.bytes_from(self, offset).size)]
 
   var bytes = copy @area[offset..].first_items(size)
   if @area.size == @header.capacity { bytes.extend(@area.first_items(size - bytes.size)) }
   bytes
+}
+
+pub fn Ring.has_early_record(self) -> Bool {
+  claim result == any at in 0..4096 { marks.has_begin_mark(self, at) }
+
+  start = @rejoin(0, early_size)
+  for offset in 0..min(early_end, @area.size) by 4 {
+    if parse_record(@header, offset, start[offset..]) is not none { return true }
+  }
+
+  false
+}
+
+// The answer is the same if only the start of the ring has been read.
+pub proof fn early_size_is_enough(ring: Ring, size: Size) {
+  require early_size <= size <= ring.area.size
+  claim Ring { ..ring, area: ring.area[..size] }.has_early_record() == ring.has_early_record()
 }
 
 // Returns every record, in order of offset.
