@@ -1,4 +1,6 @@
-import ./samples { empty_ring, event, ring_after, write_records }
+import ./samples {
+  empty_ring, event, net_ring, ring_after, send_part, write_message, write_records,
+}
 import ./writer { Writer }
 
 fn report_on(ring: Ring, detail: Detail = :full) -> Text {
@@ -189,4 +191,44 @@ test "nor is the head of a new session's first reservation" {
   writer.restart(0xb)
   _ = writer.reserve(event([]))
   expect report_on(writer.ring()).contains("\n? head 0x000000ac: unconfirmed: ")
+}
+
+// The only record of session a shows through the message of session b's #3, which wrapped and was
+// never written. Session b now holds #4 to #7, from offset 32 to the end.
+fn old_session_showing() -> Writer {
+  var writer = net_ring()
+  write_message(edit writer, 1054, "from".pad_end(36, '.'))
+  writer.restart(0xb)
+  for _ in 0..4 { writer.begin(writer.reserve(event([0; 28]))) }
+  write_message(edit writer, 6191, "poll")
+  for i, micros in [6778, 8242, 9072] { send_part(edit writer, micros, i + 2) }
+  writer
+}
+
+const old_session_line =
+  `?   0x00000000  #0  0.001054s  thread 1  CORRUPT, raw bytes "from\x00\x00\x00\x00`
+    + `TD&K \x00\x01\x00\x0b\x00\x00\x00\x04\x00\x00\x00/\x18\x00\x00\x00\x00\x00\x01poll"`
+
+test "a start that both pointers support is shown beside an old session that looks undamaged" {
+  var writer = old_session_showing()
+  _ = writer.reserve(event([0; 36]))
+  expect report_on(writer.ring()) == """
+    ? AMBIGUOUS: the evidence supports 2 starting points equally. Each is shown.
+    ? reading 1 of 2
+      start: #0 of session 0000000a, supported by the head and the records
+    ? tail 0x00000040: unconfirmed: a writer had just moved it, or it is wrong, or records are lost
+      head 0x00000040: confirmed
+      timeline: 1 corrupt
+    {old_session_line}
+    ? reading 2 of 2
+      start: #5 of session 0000000b, supported by the tail and the head
+      tail 0x00000040: confirmed
+    ? head 0x00000040: 64 bytes were reserved for a record that is unwritten or lost
+      timeline: 3 committed
+        0x00000040  #5  0.006778s  thread 1  "send part 2........................."
+        0x00000080  #6  0.008242s  thread 1  "send part 3........................."
+        0x000000c0  #7  0.009072s  thread 1  "send part 4........................."
+    ~ leftovers of session 0000000b, not in the current lap: 1 committed
+    ~   0x00000020  #4  0.006191s  thread 1  "poll"
+    """
 }
