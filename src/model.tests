@@ -220,7 +220,7 @@ fn History.seems_followed(self, frozen: Writer) -> Bool {
 }
 
 // Whether old records line up so that a ring that's frozen in a reservation fits another history
-// too, in which an earlier session is the newest. NOTES.md has this as an open question.
+// too, in which an earlier session is the newest.
 fn History.fits_another_history(self, frozen: Writer) -> Bool {
   frozen.header.head != @writer.header.head
     and @seems_followed(frozen)
@@ -272,14 +272,22 @@ fn has_both_pointers(writer: Writer, timeline: [Record]) -> Bool {
     and (reserved == 0 or 28 <= reserved <= 28 + writer.max_message_size())
 }
 
+fn is_timeline_of(timeline: [Record], held: [Written]) -> Bool {
+  timeline.size == held.size and held[0].matches(timeline[0])
+}
+
 // The true timeline may only give way to one that rule 1 demands of the same bytes.
 fn expect_among_readings(writer: Writer, held: [Written]) {
   found = recover(writer.ring())
   expect found.readings.any(reading => {
     timeline = found.timeline(reading)
-    (timeline.size == held.size and held[0].matches(timeline[0]))
-      or has_both_pointers(writer, timeline)
+    is_timeline_of(timeline, held) or has_both_pointers(writer, timeline)
   })
+}
+
+fn expect_shown(writer: Writer, held: [Written]) {
+  found = recover(writer.ring())
+  expect found.readings.any(reading => is_timeline_of(found.timeline(reading), held))
 }
 
 fn expect_exact_when_frozen(history: History, event: Event) {
@@ -295,7 +303,7 @@ fn expect_exact_when_frozen(history: History, event: Event) {
     if next.is_in(frozen) { held.push(next) }
     if history.fits_another_history(frozen) and not next.is_in(frozen) {
       expect_all_found(frozen, held)
-      expect_shown_or_disputed(frozen, frozen.session)
+      expect_shown(frozen, held)
     } else {
       expect_exactly(frozen, held)
     }
@@ -306,6 +314,22 @@ test "so does one that's frozen at any point of steps 1 to 4" (load: Workload, s
   history = run(load)
   var rng = random.new(seed)
   expect_exact_when_frozen(history, random_event(edit rng, load.sizes, history.writer))
+}
+
+// Small rings with two sizes and many stalls are where old sessions most often line up.
+fn crowded_history(seed: u32, steps: Int) -> History {
+  run(Workload { seed, words: 64, steps: u8(steps), sizes: :two, restarts: true, stalls: true })
+}
+
+test "whatever else lines up, what a reservation has spared is a timeline" (seed: u32) {
+  for steps in 1..30 {
+    history = crowded_history(seed, steps)
+    for size in [4, 36] {
+      var frozen = copy history.writer
+      _ = frozen.reserve(samples.event(List.filled(size, u8(0))))
+      expect_shown(frozen, history.held().last_items(frozen.held.size - 1))
+    }
+  }
 }
 
 test "a reservation ends just where an old session's record does, which once made a tie" {

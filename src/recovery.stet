@@ -98,6 +98,11 @@ fn choose(header: Header, ordered: [Record], last_laps: [Lap], all: [Reading]) -
     }
   }
 
+  // A start that both pointers support is kept, whatever else is.
+  claim every reading in all {
+    if reading.votes.tail and reading.votes.head { result.has(reading) }
+  }
+
   // Unless the ring is taken as undamaged, every start with the most votes is kept. Any other
   // that's kept is of a lap that a new session may just have discarded.
   claim if frozen.fitting_readings(header, ordered, last_laps, all).is_empty() {
