@@ -33,6 +33,8 @@
 7. Making a practice dump never destroys a real one.
 8. A ring that's read despite a damaged header always says so. If only its name or checksum is
    damaged, it yields just the records that it would have yielded anyway.
+9. A start that both pointers support is always shown as a timeline. If another start wins, the
+   report says `AMBIGUOUS` and shows each, even if the ring may be undamaged.
 
 ## Other rules
 - Intact records that the tail has passed stay in the timeline, unless the head confirms that they

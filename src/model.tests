@@ -101,8 +101,17 @@ fn expect_no_pointer_called_wrong(writer: Writer, timeline: [Record], votes: rec
 fn expect_exactly(writer: Writer, held: [Written]) {
   ring = writer.ring()
   found = recover(ring)
-  expect found.readings.size == min(held.size, 1)
-  for reading in found.readings {
+
+  // Until a new session has a record, both pointers may happen to fit one before the last.
+  is_restarting = held.any(entry => entry.session != writer.session)
+  readings = found.readings.filter(reading => {
+    timeline = found.timeline(reading)
+    is_before_last = is_restarting and timeline[0].session != held[0].session
+    not (is_before_last and reading.votes.head and has_both_pointers(writer, timeline))
+  })
+
+  expect readings.size == min(held.size, 1)
+  for reading in readings {
     timeline = found.timeline(reading)
     expect timeline.size == held.size
     expect_no_pointer_called_wrong(writer, timeline, reading.votes)

@@ -1,5 +1,6 @@
 // Decides where a ring's timeline starts. Unless the ring is just as its writers would have left
-// it, the tail, the head and the records each have one vote.
+// it, the tail, the head and the records each have one vote. Either way, a start that both pointers
+// support is kept.
 must only panic explicitly
 
 import ./frozen
@@ -16,6 +17,8 @@ pub fn Votes.count(self) -> Int {
 
   Int(@tail) + Int(@head) + Int(@records)
 }
+
+fn Votes.has_both_pointers(self) -> Bool { @tail and @head }
 
 // One way to read a ring: its timeline is the records `from..to`.
 pub data Reading { from: Size, to: Size, votes: Votes } where from < to
@@ -90,6 +93,7 @@ pub fn recover(ring: Ring) -> Recovery {
 fn choose(header: Header, ordered: [Record], last_laps: [Lap], all: [Reading]) -> List<Reading> {
   proved require laps.are_in_order(last_laps, ordered.size), are_in_order(all, ordered.size)
   proved require are_candidates(header, ordered, last_laps, all)
+  proved require ordered.all_distinct(record => record.offset)
   claim are_in_order(result, ordered.size) and result.is_empty() == all.is_empty()
   claim every reading in result { all.has(reading) }
   claim every lap in last_laps {
@@ -118,8 +122,12 @@ fn choose(header: Header, ordered: [Record], last_laps: [Lap], all: [Reading]) -
   }
 
   fitting = frozen.fitting_readings(header, ordered, last_laps, all)
-  if not fitting.is_empty() { return best_supported(fitting) }
+  if not fitting.is_empty() {
+    starts = Set.of(best_supported(fitting).map(reading => reading.from))
+    return all.filter(reading => starts.has(reading.from) or reading.votes.has_both_pointers())
+  }
 
+  // Only one start has the tail's vote, so one that has the head's too can't be outvoted.
   best = best_supported(all)
   most_votes = best.first()?.votes.count() else return []
   if most_votes >= 2 { return best }
