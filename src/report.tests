@@ -1,7 +1,7 @@
 import ./samples {
   empty_ring, event, net_ring, ring_after, send_part, write_message, write_records,
 }
-import ./writer { Writer }
+import ./writer { Event, Writer }
 
 fn report_on(ring: Ring, detail: Detail = :full) -> Text {
   var bytes = List<u8>()
@@ -230,5 +230,53 @@ test "a start that both pointers support is shown beside an old session that loo
         0x000000c0  #7  0.009072s  thread 1  "send part 4........................."
     ~ leftovers of session 0000000b, not in the current lap: 1 committed
     ~   0x00000020  #4  0.006191s  thread 1  "poll"
+    """
+}
+
+test "an old session that only shows through doesn't win undisputed" {
+  var writer = old_session_showing()
+  (writer.header.head, writer.header.tail) = (0x7f7f_7f7f, 0x7f7f_7f7f)
+  expect report_on(writer.ring()) == """
+    ? disputed: session 0000000b, among the leftovers, may be the current one
+      start: #0 of session 0000000a, supported by the records alone
+    ? tail 0x7f7f7f7f: wrong: no record can begin there
+    ? head 0x7f7f7f7f: wrong: no record can begin there
+      timeline: 1 corrupt
+    {old_session_line}
+    ~ leftovers of session 0000000b, not in the current lap: 4 committed
+    ~   0x00000020  #4  0.006191s  thread 1  "poll"
+    ~   0x00000040  #5  0.006778s  thread 1  "send part 2........................."
+    ~   0x00000080  #6  0.008242s  thread 1  "send part 3........................."
+    ~   0x000000c0  #7  0.009072s  thread 1  "send part 4........................."
+    """
+}
+
+test "but a timeline isn't disputed if one of its records has its bytes to itself" {
+  var writer = net_ring()
+  for i, micros in [1000, 2000, 3000, 4000, 4106, 5225, 5894, 6452, 8309, 9238] {
+    write_message(edit writer, micros, "old{i}")
+  }
+
+  writer.store(124, [0x0d, 0x07, 'b', 0])  // This replaces the commit mark of old3, which shows.
+  writer.restart(0xb)
+  write_message(edit writer, 636, "open")
+  writer.begin(writer.reserve(Event { thread: 2, micros: 1372, message: [0; 36] }))
+  (writer.header.head, writer.header.tail) = (0x7f7f_7f7f, 0x7f7f_7f7f)
+  raw = `old3\x0d\x07b\x002+\x1eT \x00\x01\x00\x0a\x00\x00\x00\x04\x00\x00\x00`
+    + `\x0a\x10\x00\x00\x00\x00\x00\x00old4`
+  expect report_on(writer.ring()) == """
+      start: #0 of session 0000000b, supported by the records alone
+    ? tail 0x7f7f7f7f: wrong: no record can begin there
+    ? head 0x7f7f7f7f: wrong: no record can begin there
+      timeline: 1 committed, 1 unfinished
+        0x00000040  #0  0.000636s  thread 1  "open"
+    ?   0x00000060  #1  0.001372s  thread 2  UNFINISHED, raw bytes "{raw}"
+    ~ leftovers of session 0000000a, not in the current lap: 5 committed, 1 unfinished
+    ~   0x00000080  #4  0.004106s  thread 1  UNFINISHED, raw bytes "old4"
+    ~   0x000000a0  #5  0.005225s  thread 1  "old5"
+    ~   0x000000c0  #6  0.005894s  thread 1  "old6"
+    ~   0x000000e0  #7  0.006452s  thread 1  "old7"
+    ~   0x00000000  #8  0.008309s  thread 1  "old8"
+    ~   0x00000020  #9  0.009238s  thread 1  "old9"
     """
 }
