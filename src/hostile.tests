@@ -1,5 +1,5 @@
 // Rings that no writer would make. Random damage can't produce a valid mark, so these are forged.
-import ./records { Ring }
+import ./records { Record, Ring }
 import ./recovery
 import ./report
 import ./samples { empty_ring, event }
@@ -44,6 +44,36 @@ test "every record is in the report, and none looks complete unless it's committ
     for line in mentions {
       expect line.contains("raw bytes") == (record.state is not :committed)
       if record.state is not :committed { expect not line.starts_with(" ") }
+    }
+  }
+}
+
+fn bytes_of(record: Record) -> Set<Int> {
+  Set.of(List.filled_by(Int(record.length).round_up(4), at => (record.offset + at) % 256))
+}
+
+test "if each record of a timeline overlaps another session, every session is shown or disputed" (
+  forgeries: [Forgery; 8],
+  head: u8,
+  tail: u8,
+) {
+  var writer = empty_ring()
+  for forgery in forgeries {
+    forge(edit writer, forgery)
+    (writer.header.head, writer.header.tail) = (head / 4 * 4, tail / 4 * 4)
+    found = recovery.recover(writer.ring())
+    if found.readings.any(reading => reading.votes.tail and reading.votes.head) { continue }
+    overlapped = found.records.filter(record => found.records.any(other => {
+      other.session != record.session and bytes_of(other).has_any(bytes_of(record))
+    }))
+
+    timelines = found.readings.map(reading => found.timeline(reading))
+    if not timelines.any(timeline => timeline.all(record => overlapped.has(record))) { continue }
+    lines = report_lines(writer.ring())
+    for record in found.records {
+      is_shown = timelines.any(timeline => timeline[0].session == record.session)
+      expect lines.count(line => line.starts_with("? disputed: session {record.session.hex(8)}"))
+        == if is_shown { 0 } else { 1 }
     }
   }
 }

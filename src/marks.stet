@@ -105,6 +105,20 @@ pub spec fn vouches_for(record: Record, at: Int, capacity: Int) -> Bool {
   record.offset <= at < vouched_end(record) or at + capacity < vouched_end(record)
 }
 
+// A record's bytes run from its begin mark through the place of its commit mark, in every state.
+pub spec fn has_byte(record: Record, at: Int, capacity: Int) -> Bool {
+  end = record.offset + padded(record.length)
+  record.offset <= at < end or at + capacity < end
+}
+
+pub spec fn share_a_byte(a: Record, b: Record, capacity: Int) -> Bool {
+  any at in 0..capacity { has_byte(a, at, capacity) and has_byte(b, at, capacity) }
+}
+
+pub spec fn overlaps_another_session(record: Record, found: [Record], capacity: Int) -> Bool {
+  any other in found { other.session != record.session and share_a_byte(record, other, capacity) }
+}
+
 // Whether these are the ring's records, each once. Any other begin mark lies inside one of them.
 pub spec fn is_survey(ring: Ring, found: [Record]) -> Bool {
   are_in(ring, found)

@@ -71,6 +71,15 @@ pub fn recover(ring: Ring) -> Recovery {
     }
   }
 
+  // If a timeline may be an old session that shows through, and none has both pointers, each
+  // session is either a timeline or a rival.
+  claim if result.may_show_through(ring.header.capacity) {
+    every record in result.records {
+      result.rivals.has(record.session)
+        != any reading in result.readings { result.records[reading.from].session == record.session }
+    }
+  }
+
   var found = ring.survey()
   last_laps = laps.arrange(edit found, ring.header.capacity)
   all = candidates(ring.header, found, last_laps)
@@ -182,6 +191,15 @@ pub spec fn Recovery.is_of(self, ring: Ring) -> Bool {
   marks.are_in(ring, @records) and every reading in @readings {
     not reading.votes.head or ring.header.head < ring.header.capacity
   }
+}
+
+pub spec fn Recovery.may_show_through(self, capacity: Int) -> Bool {
+  (every reading in @readings { not (reading.votes.tail and reading.votes.head) })
+    and any reading in @readings {
+      every record in @records[reading.from..reading.to] {
+        marks.overlaps_another_session(record, @records, capacity)
+      }
+    }
 }
 
 pub fn Recovery.timeline(self, reading: Reading) -> [Record] {
