@@ -48,6 +48,9 @@
 - A session with no timeline is named as `disputed` if it has as many votes as a timeline, if the
   records favor it and no timeline, if they favor no session at all, or if the pointers fit a new
   session's first write after it and a timeline has fewer than three votes.
+- Every session with no timeline is `disputed`, once, if no timeline has both pointers' support and
+  every record of some timeline shares a byte with a record of another session. A record's bytes run
+  from its begin mark through the place of its commit mark, across the wrap too, whatever its state.
 - Leftovers alone don't make a ring doubtful, since an undamaged ring has them after a restart.
 - A whole header that fails its checksum is read as it stands, if its capacity is legal and a record
   with its id begins in the first 4,096 bytes of its data area. That record may be in any state, but

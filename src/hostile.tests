@@ -119,3 +119,16 @@ test "a ring in which each of 30,000 sessions is a rival" {
   (writer.header.head, writer.header.tail) = (1, 1)
   expect report_lines(writer.ring())[0].contains("supports 30000 starting points equally")
 }
+
+// So would comparing every record with every other.
+test "a ring in which each of 30,000 records overlaps the next, which is of another session" {
+  var writer = empty_ring(30_000 * 28)
+  for i in 0..30_000 {
+    writer.restart(u32(i))
+    (writer.next_sequence, writer.header.head) = (1, u32(i * 28))
+    writer.begin(writer.reserve(event([0; 28])))
+  }
+
+  (writer.header.head, writer.header.tail) = (1, 0)
+  expect recovery.recover(writer.ring()).rivals.size == 29_999
+}

@@ -116,7 +116,9 @@ pub spec fn share_a_byte(a: Record, b: Record, capacity: Int) -> Bool {
 }
 
 pub spec fn overlaps_another_session(record: Record, found: [Record], capacity: Int) -> Bool {
-  any other in found { other.session != record.session and share_a_byte(record, other, capacity) }
+  any other in found {
+    other.session != record.session and share_a_byte(record, other, capacity)
+  }
 }
 
 // Whether these are the ring's records, each once. Any other begin mark lies inside one of them.

@@ -3,10 +3,12 @@
 // support is kept.
 must only panic explicitly
 
+import bitset { BitSet }
 import ./frozen
 import ./laps { Lap, distance, end_of }
 import ./layout { Capacity, Header }
 import ./marks
+import ./overlaps
 import ./records { Record, Ring }
 import ./undamaged
 
@@ -81,6 +83,7 @@ pub fn recover(ring: Ring) -> Recovery {
   }
 
   var found = ring.survey()
+  overlapped = overlaps.between_sessions(found, ring.header.capacity)
   last_laps = laps.arrange(edit found, ring.header.capacity)
   all = candidates(ring.header, found, last_laps)
   readings = choose(ring.header, found, last_laps, all)
@@ -95,7 +98,23 @@ pub fn recover(ring: Ring) -> Recovery {
   }
 
   prove every reading in readings { is_candidate(ring.header, found, last_laps, reading) }
-  rivals = rivals_of(found, all, readings, frozen.discarded_laps(ring.header, found, last_laps))
+  prove every record in found {
+    if marks.overlaps_another_session(record, found, ring.header.capacity) {
+      overlapped.has(record.offset)
+    }
+  } by {
+    prove ring.survey().has(record)
+    prove every other in found { ring.survey().has(other) }
+    prove marks.overlaps_another_session(record, ring.survey(), ring.header.capacity)
+    prove overlaps.is_overlapped(record.offset, ring.survey(), ring.header.capacity)
+  }
+
+  rivals = if may_show_through(found, readings, overlapped) {
+    sessions_of(found, all).difference(sessions_of(found, readings))
+  } else {
+    rivals_of(found, all, readings, frozen.discarded_laps(ring.header, found, last_laps))
+  }
+
   Recovery { records: found, readings, rivals }
 }
 
@@ -146,6 +165,16 @@ fn choose(header: Header, ordered: [Record], last_laps: [Lap], all: [Reading]) -
   discarded = frozen.discarded_laps(header, ordered, last_laps)
   all.filter(reading => {
     reading.votes.count() == most_votes or discarded.any(lap => lap.from == reading.from)
+  })
+}
+
+// Whether a timeline may be only what a later session has left of an old one.
+fn may_show_through(ordered: [Record], chosen: [Reading], overlapped: BitSet) -> Bool {
+  proved require are_in_order(chosen, ordered.size)
+
+  if chosen.any(reading => reading.votes.has_both_pointers()) { return false }
+  chosen.any(reading => {
+    ordered[reading.from..reading.to].all(record => overlapped.has(record.offset))
   })
 }
 

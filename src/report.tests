@@ -251,7 +251,14 @@ test "an old session that only shows through doesn't win undisputed" {
     """
 }
 
-test "but a timeline isn't disputed if one of its records has its bytes to itself" {
+test "but it does win undisputed if both pointers support it" {
+  var writer = old_session_showing()
+  (writer.header.tail, writer.header.head) = (0, 64)
+  expect report_on(writer.ring())
+    .starts_with("  start: #0 of session 0000000a, supported by the tail, the head and the records")
+}
+
+test "a timeline isn't disputed if one of its records has its bytes to itself" {
   var writer = net_ring()
   for i, micros in [1000, 2000, 3000, 4000, 4106, 5225, 5894, 6452, 8309, 9238] {
     write_message(edit writer, micros, "old{i}")
