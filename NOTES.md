@@ -1,27 +1,5 @@
 # Notes
 
-## Open questions about the spec
-- **What if the same bytes fit two histories?** Then rules 1 and 3 can't both hold. It arises when
-  earlier sessions line up with the pointers: they lie end to end round the ring, or one shows
-  through a message that was never written. A session that both pointers fit is then usually the
-  only timeline, and the other is named as `disputed`. The alternative is `AMBIGUOUS`, even for some
-  undamaged rings at rest. So a ring that's frozen in steps 1 to 4 of LAYOUT.md can still give a
-  tie, or an earlier session's timeline, and if that session shows through, it may go undisputed. A
-  session number that counts up, or one in the header, would settle it, but that changes the layout.
-- **Should an undamaged ring ever be `disputed`?** It is, with exit code 1, if another session seems
-  to follow the current one, since pointers from before a restart give the same bytes. The
-  alternative is to trust the pointers, and pass some stale rings as clean.
-- **Are two stale pointers one witness or two?** Two. If both are from before a restart, the earlier
-  session is the timeline, and the later one is `disputed` and among the leftovers. If they were
-  one, it would be a tie.
-- **What is evidence, and when is it equal?** The spec doesn't say. The tail, the head and the
-  records themselves have one vote each. The number of records and their times don't vote: a long
-  trace is no likelier to be the current one than a short one, and each session has its own clock.
-  A reading on which the ring is undamaged wins without a vote, unless it takes what may be a short
-  new session for a reservation.
-- **Is there one timeline, or one for each ring?** One for each ring. The rings share no clock, and
-  merging them would mean holding the whole dump.
-
 ## Rules that must always hold
 1. An undamaged ring yields exactly its committed records, in order.
 2. An unfinished or altered record is never presented as complete.
@@ -37,6 +15,15 @@
    report says `AMBIGUOUS` and shows each, even if the ring may be undamaged.
 
 ## Other rules
+- The layout stays as it is, since the dumps come from writers that we can't change.
+- Each ring has its own timeline.
+- The tail, the head and the records have one vote each, and two stale pointers are two witnesses.
+  The number of records and their times don't vote.
+- The same bytes can fit two histories. Apart from rule 9, a reading on which the ring is undamaged
+  wins without a vote, and its rivals are `disputed`. It doesn't if it takes what may be a short new
+  session for a reservation.
+- So an undamaged ring may be `disputed`, with exit code 1. A false alarm costs less than an old
+  session passed off as current.
 - Intact records that the tail has passed stay in the timeline, unless the head confirms that they
   were given up for a reservation. Then they're leftovers. If the head can't say, it's a tie.
 - Until a new session has a record, the timeline is what's left of the last session. A record that
