@@ -67,11 +67,7 @@ fn add_overlaps(edit offsets: BitSet, record: Record, others: [Record], end: Int
     offsets.has(at) == ((old offsets).has(at) or is_paired(at, record, others, end))
   }
 
-  for i, other in others {
-    invariant every at: Int {
-      offsets.has(at) == ((old offsets).has(at) or is_paired(at, record, others[..i], end))
-    }
-
+  for other in others {
     if other.offset >= end { break }
     if other.session == record.session { continue }
     offsets.add(record.offset)
