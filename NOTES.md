@@ -4,15 +4,20 @@
 1. An undamaged ring yields exactly its committed records, in order.
 2. An unfinished or altered record is never presented as complete.
 3. If the evidence supports two starting points equally, the report shows both and says so.
-4. Wrong pointers never hide an intact record: every one is in the report.
+4. Wrong pointers never hide an intact record: every one is in `scan`'s full report on its ring.
 5. A record from an older lap is never mixed in among the current ones.
-6. No dump, however large, and even if it's full of damaged headers, crashes or hangs the command,
-   and it's read only once.
+6. No dump, however large, crashes or hangs the command, even if it's full of damaged headers or has
+   65,536 threads in the largest ring, and it's read only once.
 7. Making a practice dump never destroys a real one.
 8. A ring that's read despite a damaged header always says so. If only its name or checksum is
    damaged, it yields just the records that it would have yielded anyway.
 9. A start that both pointers support is always shown as a timeline. If another start wins, the
    report says `AMBIGUOUS` and shows each, even if the ring may be undamaged.
+10. A record is never passed off as a thread's last. Each block of `threads` shows its thread's last
+    record in the timeline. It ends with a warning exactly if a gap lies after that record, or the
+    reading's head isn't `confirmed`, or the ring is `disputed` or `AMBIGUOUS`.
+11. `threads` hides no doubt. A doubtful ring that's shown without `--thread` has a `?` line, and
+    rules 2, 3, 8 and 9 hold for it as they do for `scan`.
 
 ## Other rules
 - The layout stays as it is, since the dumps come from writers that we can't change.
@@ -51,3 +56,16 @@
 - A ring that the end of the dump cuts off is read as far as it goes.
 - Bytes of a message that aren't printable ASCII, and `"` and `\`, are printed as `\xNN`.
 - If `generate` fails partway, it says so, leaves the incomplete file and prints no answer key.
+- `threads` prints what `scan --summary` does, without the lines for records, and with a block for
+  each thread after a timeline's `gap` lines. Records in every state count, and leftovers don't.
+- Blocks are in the timeline's order of their last records. Nothing is ordered by time, which
+  needn't rise. A silence is measured from the greatest time in the timeline.
+- A block's heading counts all of its thread's records in the timeline, shown or not, and has a `?`
+  if any isn't committed. Between two records that it shows, one line adds up what the gaps lost.
+- `--thread` changes no block that it keeps. After a timeline's blocks, each thread that was asked
+  for and has no record there gets one line, lowest first. A ring with no records gets none.
+- `--ring` compares names byte for byte, and a name may be empty or begin with a dash. A damaged
+  header's name counts as it stands, so its ring can be the one that has the name.
+- A ring keeps its number and its lines under `--ring`, so it may lie inside one that isn't shown.
+- `--last` takes 1 or more, in a signed 64-bit number, and `--thread` takes 0 to 65535. Any other
+  value is an error that names the option. If `--last` or `--ring` is repeated, the last one counts.
