@@ -7,9 +7,17 @@ import ./records { Offset, Record, Ring }
 import ./recovery
 import ./report { Detail }
 
-pub data Totals { rings: Int = 0, doubtful: Int = 0, unreadable: Int = 0 }
+// The counts cover the whole dump, whichever rings are shown.
+pub data Totals {
+  rings: Int = 0,
+  doubtful: Int = 0,
+  unreadable: Int = 0,
+  is_name_missing: Bool,  // A name was asked for, and no ring that was read has it.
+}
 
-pub fn Totals.is_clean(self) -> Bool { @rings > 0 and @doubtful == 0 and @unreadable == 0 }
+pub fn Totals.is_clean(self) -> Bool {
+  @rings > 0 and @doubtful == 0 and @unreadable == 0 and not @is_name_missing
+}
 
 // A ring's memory may have been reused for others, so the search goes on inside it. Each ring costs
 // its whole capacity to read, so without this limit a pile of headers would take quadratic time.
@@ -24,17 +32,29 @@ type Enclosing { number: Int, checked_end: Int, end: Int, quoted: Set<Int> }
 // message.
 fn Enclosing.vouches_for(self, at: Int) -> Bool { at < @checked_end or @quoted.has(at) }
 
-type Scanner { detail: Detail, totals: Totals = Totals {}, enclosing: List<Enclosing> = [] }
+type Scanner { detail: Detail, name: List<u8>?, totals: Totals, enclosing: List<Enclosing> = [] }
 
-// Passes the report on the whole dump to `add`.
-pub fn scan(take input: io.Reader, detail: Detail, add: fn([u8]) fails io.Error) -> Totals {
-  var scanner = Scanner { detail }
+// Passes the report on the whole dump to `add`. Given a name, it leaves out the rings that can't
+// have it.
+pub fn scan(
+  take input: io.Reader,
+  detail: Detail,
+  name: List<u8>?,
+  add: fn([u8]) fails io.Error,
+) -> Totals {
+  var scanner = Scanner { detail, name, totals: Totals { is_name_missing: name is not none } }
   while skip_to_magic(edit input) {
     scanner.visit(edit input, add)
     input.skip(magic.size)
   }
 
   totals = scanner.totals
+  if totals.is_name_missing and name is some(missing) {
+    var line = "? no ring is named "
+    report.add_quoted(edit line, missing)
+    add("{line}\n")
+  }
+
   add("{input.position()} bytes scanned: {totals.rings.with_noun("ring", "rings")}, ")
   add("{totals.doubtful} with doubtful parts, {totals.unreadable} more not read\n")
   totals
@@ -52,7 +72,15 @@ fn Scanner.visit(edit self, edit input: io.Reader, add: fn([u8]) fails io.Error)
   }
 
   _ = input.fill(header_size + header.capacity)
-  @read_ring(at, buffered_ring(input, header), add)
+  if @name == header.name { @totals.is_name_missing = false }
+
+  // A ring that isn't shown is still read, for its doubts and for the headers that it quotes.
+  is_shown = may_be_named(header, @name)
+  @read_ring(at, buffered_ring(input, header), piece => if is_shown { add(piece) })
+}
+
+fn may_be_named(header: Header, name: List<u8>?) -> Bool {
+  name is none or name == header.name or header.is_damaged
 }
 
 // The header at the input's position, if its checksum or an early record vouches for it.

@@ -2,6 +2,7 @@
 // if it couldn't do its job.
 import cli
 import io
+import system
 import ./dump
 import ./exercise { Plan }
 import ./layout { Capacity }
@@ -13,7 +14,8 @@ type Command =
   | generate(dump: cli.File, Generate)  // make a new practice dump, and print its answer key
 
 data Scan {
-  summary: Bool,  // leave out the committed records, and only count the leftovers
+  summary: Bool,       // leave out the committed records, and only count the leftovers
+  ring: cli.AnyText?,  // show only the rings with this name, and those with a damaged header
 }
 
 data Generate {
@@ -26,16 +28,18 @@ data Generate {
 
 Command is cli.Cli
 Generate is cli.Cli { damage as "--damage" }
-Scan is cli.Cli { summary as "-s --summary" }
+Scan is cli.Cli { summary as "-s --summary", ring as "--ring NAME" }
 
 fn scan(file: cli.FileOrDash, options: Scan) -> u8 {
   // A scan never changes a file.
   claim never uses files except [files.read]
 
+  name = options.ring.map(ring => system.raw_name_bytes(ring.text()))
   var is_clean = false
   io.with_stdout(add => {
     input = io.reader_or_stdin(file.path())
-    is_clean = dump.scan(input, if options.summary { :summary } else { :full }, add).is_clean()
+    is_clean =
+      dump.scan(input, if options.summary { :summary } else { :full }, name, add).is_clean()
   })
 
   if is_clean { 0 } else { 1 }
