@@ -7,14 +7,20 @@ import ./dump
 import ./exercise { Plan }
 import ./layout { Capacity }
 import ./practice { Damage }
+import ./report { Detail }
 
 // Recovers trace records from the rings in a memory dump.
 type Command =
-  | scan(dump: cli.FileOrDash, Scan)    // print each ring's timeline. DUMP may be - for a pipe
-  | generate(dump: cli.File, Generate)  // make a new practice dump, and print its answer key
+  | scan(dump: cli.FileOrDash, Scan)        // print each ring's timeline. DUMP may be - for a pipe
+  | threads(dump: cli.FileOrDash, Threads)  // print what each thread did last. DUMP may be - too
+  | generate(dump: cli.File, Generate)      // make a new practice dump, and print its answer key
 
 data Scan {
   summary: Bool,       // leave out the committed records, and only count the leftovers
+  ring: cli.AnyText?,  // show only the rings with this name, and those with a damaged header
+}
+
+data Threads {
   ring: cli.AnyText?,  // show only the rings with this name, and those with a damaged header
 }
 
@@ -29,17 +35,17 @@ data Generate {
 Command is cli.Cli
 Generate is cli.Cli { damage as "--damage" }
 Scan is cli.Cli { summary as "-s --summary", ring as "--ring NAME" }
+Threads is cli.Cli { ring as "--ring NAME" }
 
-fn scan(file: cli.FileOrDash, options: Scan) -> u8 {
+fn scan(file: cli.FileOrDash, detail: Detail, ring: cli.AnyText?) -> u8 {
   // A scan never changes a file.
   claim never uses files except [files.read]
 
-  name = options.ring.map(ring => system.raw_name_bytes(ring.text()))
+  name = ring.map(given => system.raw_name_bytes(given.text()))
   var is_clean = false
   io.with_stdout(add => {
     input = io.reader_or_stdin(file.path())
-    is_clean =
-      dump.scan(input, if options.summary { :summary } else { :full }, name, add).is_clean()
+    is_clean = dump.scan(input, detail, name, add).is_clean()
   })
 
   if is_clean { 0 } else { 1 }
@@ -69,7 +75,8 @@ fn generate(path: Path, options: Generate) -> u8 {
 fn main() -> u8 {
   command = cli.read<Command>("ringread") catch e { return cli.report(e) }
   match command {
-    :scan(file, options) => scan(file, options)
+    :scan(file, options) => scan(file, if options.summary { :summary } else { :full }, options.ring)
+    :threads(file, options) => scan(file, :threads, options.ring)
     :generate(file, options) => generate(file.path(), options)
   } catch e {
     io.report(2, "ringread: {e}")

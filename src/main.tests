@@ -2,7 +2,9 @@
 import tasks
 import server/scenarios { CommandResult, read_file, read_file_bytes, run_command, write_file }
 import ./layout { Header }
-import ./samples { empty_ring, event, net_ring, ring_after, send_part, write_message }
+import ./samples {
+  empty_ring, event, lose_records, net_ring, ring_after, send_part, write_events, write_message,
+}
 import ./writer { Event, Writer }
 
 fn with_tool(scene: fn()) { scenarios.run(main, autostart: false, scene) }
@@ -423,7 +425,7 @@ test "--ring leaves out the undamaged rings of other names, and changes nothing 
   outer.header.tail = 4
   image = concat([outer.image(), "TRCRING1", misnamed(opened_and_sent()), net_ring().image()])
   with_tool(() => {
-    command = each("scan -", "scan --summary -")
+    command = each("scan -", "scan --summary -", "threads -")
     whole = run_command(command, input: image).stdout
     [first, inner, unread, damaged, last, totals] =
       whole.split_text("\n\n").list() else panic("the report has a part for each header")
@@ -447,6 +449,49 @@ test "a ring that --ring leaves out still decides the exit code" with scenarios 
   with_tool(() => {
     result = run_command("scan --ring net -", input: other.image() + opened_and_sent().image())
     expect result.exit_code == exit_code and result.stdout.starts_with("ring 2 \"net\"")
+  })
+}
+
+test "threads shows each thread's last three records, in the timeline's order" with scenarios {
+  var writer = net_ring(320)
+  write_events(edit writer, [
+    (1, 1142, "boot"),
+    (7, 1899, "boot"),
+    (1, 3081, "poll"),
+    (7, 3623, "lock a"),
+    (1, 5167, "poll"),
+    (7, 5964, "wait b"),
+    (1, 7271, "poll"),
+    (2, 7771, "send"),
+    (1, 2_101_254, "poll"),
+    (2, 2_097_713, "sent"),
+  ])
+
+  stdout = """
+    ring 1 "net" at 0x00000000, 320 bytes
+      start: #1 of session 0000000a, supported by the tail, the head and the records
+      tail 0x00000020: confirmed
+      head 0x00000008: confirmed
+      timeline: 9 committed
+      thread 7: 3 committed, silent for 2.095290s
+        0x00000020  #1  0.001899s  thread 7  "boot"
+        0x00000060  #3  0.003623s  thread 7  "lock a"
+        0x000000a4  #5  0.005964s  thread 7  "wait b"
+      thread 1: 4 committed, silent for 0.000000s
+        0x00000084  #4  0.005167s  thread 1  "poll"
+        0x000000c8  #6  0.007271s  thread 1  "poll"
+        0x00000108  #8  2.101254s  thread 1  "poll"
+      thread 2: 2 committed, silent for 0.003541s
+        0x000000e8  #7  0.007771s  thread 2  "send"
+        0x00000128  #9  2.097713s  thread 2  "sent"  (wraps)
+
+    364 bytes scanned: 1 ring, 0 with doubtful parts, 0 more not read
+
+    """
+  with_tool(() => {
+    write_file("dump", writer.image())
+    expect run_command("threads dump") == CommandResult { stdout }
+    expect run_command("threads -", input: writer.image()) == CommandResult { stdout }
   })
 }
 

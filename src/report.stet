@@ -4,10 +4,11 @@ must only panic explicitly
 import ./laps { Gap }
 import ./marks
 import ./pointers { Verdict }
-import ./records { Record, Ring, State }
-import ./recovery { Recovery, Votes }
+import ./records { Micros, Record, Ring, State }
+import ./recovery { Reading, Recovery, Votes }
+import ./threads { Block }
 
-pub type Detail = full | summary
+pub type Detail = full | summary | threads
 
 // Passes on the report a line or so at a time, and returns whether anything is doubtful.
 pub fn write_ring<E>(ring: Ring, found: Recovery, detail: Detail, add: fn([u8]) fails E) -> Bool {
@@ -73,6 +74,7 @@ fn write_lines<E>(ring: Ring, found: Recovery, detail: Detail, print: fn(Str) fa
 
     if count > 1 { print("? reading {i + 1} of {count}") }
     write_reading(ring, found.timeline(reading), reading.votes, detail, print)
+    if detail is :threads { write_threads(ring, found, reading, print) }
   }
 
   write_leftovers(ring, found.leftovers(), detail, print)
@@ -94,7 +96,7 @@ fn write_reading<E>(
 
   // A full report prints exactly the timeline's records, in order.
   claim before print_record(record: printed) {
-    detail is :summary or timeline.get(print_record.calls.size) == printed
+    detail is not :full or timeline.get(print_record.calls.size) == printed
   }
 
   claim if succeeds and detail is :full { print_record.calls.size == timeline.size }
@@ -116,10 +118,45 @@ fn write_reading<E>(
       if gap.missing > 0 { print(gap_line(gap, record)) }
     }
 
-    is_committed = record.state is :committed
-    if is_committed and detail is :summary { continue }
-    print_record(edit line, if is_committed { ' ' } else { '?' }, ring, record, print)
+    if detail is :threads or (detail is :summary and record.state is :committed) { continue }
+    print_record(edit line, mark_of(record), ring, record, print)
   }
+}
+
+fn write_threads<E>(ring: Ring, found: Recovery, reading: Reading, print: fn(Str) fails E) {
+  proved require found.is_of(ring) and found.readings.has(reading)
+
+  timeline = found.timeline(reading)
+  is_end_in_doubt = found.readings.size > 1
+    or not found.rivals.is_empty()
+    or pointers.check_head(ring.header, timeline, reading.votes) is not :confirmed
+  for block in threads.blocks(timeline, ring.header.capacity, is_end_in_doubt) {
+    write_block(ring, timeline, block, print)
+  }
+}
+
+fn write_block<E>(ring: Ring, timeline: [Record], block: Block, print: fn(Str) fails E) {
+  proved require marks.are_in(ring, timeline)
+  proved require every at in block.places { 0 <= at < timeline.size }
+
+  states = block.places.map(at => timeline[at].state)
+  mark = if states.all(state => state is :committed) { ' ' } else { '?' }
+  var line = "{mark} thread {block.thread}: {tally_by(states, state => state)}, silent for "
+  add_seconds(edit line, block.silence)
+  print(line)
+
+  shown = block.places.last_items(3)
+  for i, at in shown {
+    if i > 0 {
+      lost = threads.lost_between(timeline, shown[i - 1], at)
+      noun = if lost == 1 { "record" } else { "records" }
+      if lost > 0 { print("?   {lost} lost {noun} may be this thread's") }
+    }
+
+    print_record(edit line, mark_of(timeline[at]), ring, timeline[at], print)
+  }
+
+  if block.may_have_more { print("?   this may not be its last record") }
 }
 
 // An undamaged ring may have leftovers, so they don't count as doubt, and have a mark of their own.
@@ -136,7 +173,7 @@ fn write_leftovers<E>(ring: Ring, leftovers: [Record], detail: Detail, print: fn
     print(
       "~ leftovers of session {group[0].session.hex(8)}, not in the current lap: {tally(group)}"
     )
-    if detail is :summary { continue }
+    if detail is not :full { continue }
     for at, record in group {
       invariant were_printed(groups[..i].flat_map(done => done)) and were_printed(group[..at])
 
@@ -179,13 +216,20 @@ fn gap_line(gap: Gap, next: Record) -> Text {
   "?   gap of {gap.bytes} bytes: {lost} lost"
 }
 
-fn tally(group: [Record]) -> Text {
+fn tally(group: [Record]) -> Text { tally_by(group, record => record.state) }
+
+fn tally_by<T>(group: [T], state_of: fn(T) -> State) -> Text {
   State.all
     .filter_map(state => {
-      count = group.count(record => record.state == state)
+      count = group.count(item => state_of(item) == state)
       if count > 0 { "{count} {state.name.replace("_", " ")}" } else { none }
     })
     .join(", ")
+}
+
+// The first column of a record's line, if it's in a timeline.
+fn mark_of(record: Record) -> Char {
+  if record.state is :committed { ' ' } else { '?' }
 }
 
 table warning(state: State) -> Str {
@@ -226,10 +270,14 @@ fn format_record(edit line: Text, mark: Char, ring: Ring, record: Record) {
 
   line.clear()
   line.add("{mark}   0x{record.offset.hex(8)}  #{record.sequence}  ")
-  line.add("{record.micros / 1_000_000}.{(record.micros % 1_000_000).zero_pad(6)}s  ")
-  line.add("thread {record.thread}  {warning(record.state)}")
+  add_seconds(edit line, record.micros)
+  line.add("  thread {record.thread}  {warning(record.state)}")
   add_quoted(edit line, ring.message(record))
   if record.offset + record.size() > ring.header.capacity { line.add("  (wraps)") }
+}
+
+fn add_seconds(edit line: Text, micros: Micros) {
+  line.add("{micros / 1_000_000}.{(micros % 1_000_000).zero_pad(6)}s")
 }
 
 const plain = ascii_set_where(c => c is ' '..='~' and c != '"' and c != '\\')

@@ -1,5 +1,6 @@
 import ./samples {
-  empty_ring, event, net_ring, ring_after, send_part, write_message, write_records,
+  empty_ring, event, lose_records, net_ring, ring_after, send_part, write_events, write_message,
+  write_records,
 }
 import ./writer { Event, Writer }
 
@@ -286,4 +287,98 @@ test "a timeline isn't disputed if one of its records has its bytes to itself" {
     ~   0x00000000  #8  0.008309s  thread 1  "old8"
     ~   0x00000020  #9  0.009238s  thread 1  "old9"
     """
+}
+
+test "a block says what the gaps among its records lost, and warns of a gap after them" {
+  var writer = net_ring(512)
+  write_events(edit writer, [(1, 635, "poll"), (2, 2164, "lock")])
+  lose_records(edit writer, 1)
+  write_events(edit writer, [(1, 4197, "poll")])
+  lose_records(edit writer, 2)
+  write_events(edit writer, [(1, 7290, "poll"), (2, 8039, "wait")])
+  lose_records(edit writer, 1)
+  write_events(edit writer, [(1, 10298, "poll"), (3, 11293, "send")])
+  expect report_on(writer.ring(), :threads) == """
+      start: #0 of session 0000000a, supported by the tail, the head and the records
+      tail 0x00000000: confirmed
+      head 0x00000160: confirmed
+      timeline: 7 committed
+    ?   gap of 32 bytes: #2 is lost
+    ?   gap of 64 bytes: #4 to #5 are lost
+    ?   gap of 32 bytes: #8 is lost
+      thread 2: 2 committed, silent for 0.003254s
+        0x00000020  #1  0.002164s  thread 2  "lock"
+    ?   3 lost records may be this thread's
+        0x000000e0  #7  0.008039s  thread 2  "wait"
+    ?   this may not be its last record
+      thread 1: 4 committed, silent for 0.000995s
+        0x00000060  #3  0.004197s  thread 1  "poll"
+    ?   2 lost records may be this thread's
+        0x000000c0  #6  0.007290s  thread 1  "poll"
+    ?   1 lost record may be this thread's
+        0x00000120  #9  0.010298s  thread 1  "poll"
+      thread 3: 1 committed, silent for 0.000000s
+        0x00000140  #10  0.011293s  thread 3  "send"
+    """
+}
+
+test "each reading of a tie has its own blocks, which all warn" {
+  var writer = net_ring()
+  write_events(edit writer, [(1, 516, "open"), (2, 2151, "read")])
+  lose_records(edit writer, 1)
+  writer.restart(0xb)
+  write_events(edit writer, [(2, 587, "boot"), (1, 1109, "poll")])
+  writer.header.head = 64
+  expect report_on(writer.ring(), :threads) == """
+    ? AMBIGUOUS: the evidence supports 2 starting points equally. Each is shown.
+    ? reading 1 of 2
+      start: #0 of session 0000000a, supported by the head and the records
+    ? tail 0x00000060: unconfirmed: it is wrong, or records at that end of the timeline are lost
+      head 0x00000040: confirmed
+      timeline: 2 committed
+      thread 1: 1 committed, silent for 0.001635s
+        0x00000000  #0  0.000516s  thread 1  "open"
+    ?   this may not be its last record
+      thread 2: 1 committed, silent for 0.000000s
+        0x00000020  #1  0.002151s  thread 2  "read"
+    ?   this may not be its last record
+    ? reading 2 of 2
+      start: #0 of session 0000000b, supported by the tail and the records
+      tail 0x00000060: confirmed
+    ? head 0x00000040: unconfirmed: it is wrong, or records at that end of the timeline are lost
+      timeline: 2 committed
+      thread 2: 1 committed, silent for 0.000522s
+        0x00000060  #0  0.000587s  thread 2  "boot"
+    ?   this may not be its last record
+      thread 1: 1 committed, silent for 0.000000s
+        0x00000080  #1  0.001109s  thread 1  "poll"
+    ?   this may not be its last record
+    """
+}
+
+test "a block of a disputed ring warns, though the head is confirmed" {
+  var writer = ring_after(2)
+  stale = copy writer.header
+  writer.restart(0xb)
+  write_records(edit writer, 2)
+  writer.header = stale
+  text = report_on(writer.ring(), :threads)
+  expect text.starts_with("? disputed") and text.contains("\n  head 0x00000050: confirmed\n")
+  expect text.contains("\"message 0001\"\n?   this may not be its last record\n~ leftovers")
+}
+
+test "a wrong tail alone gives a block no warning" {
+  var writer = ring_after(2)
+  writer.header.tail = 4
+  expect report_on(writer.ring(), :threads).ends_with("thread 3  \"message 0001\"")
+}
+
+test "a long gap is counted in plain digits, across the wrap of the sequence numbers" {
+  var writer = empty_ring(65536)
+  writer.next_sequence = 0xffff_fff0
+  write_records(edit writer, 1)
+  lose_records(edit writer, 1234)
+  write_records(edit writer, 1)
+  expect report_on(writer.ring(), :threads)
+    .contains("\n?   1234 lost records may be this thread's\n")
 }

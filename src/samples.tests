@@ -21,12 +21,24 @@ pub fn ring_after(count: Size, capacity: layout.Capacity = 256) -> Writer {
   ring
 }
 
-pub fn net_ring() -> Writer {
-  Writer(Header { id: 4, capacity: 256, name: "net".bytes }, 0xa)
+pub fn net_ring(capacity: layout.Capacity = 256) -> Writer {
+  Writer(Header { id: 4, capacity, name: "net".bytes }, 0xa)
 }
 
 pub fn write_message(edit ring: Writer, micros: Int, message: Str) {
   ring.write(Event { thread: 1, micros, message: message.bytes })
+}
+
+// Each event is a thread, a time and a message.
+pub fn write_events(edit ring: Writer, events: [(u16, Int, Str)]) {
+  for (thread, micros, message) in events {
+    ring.write(Event { thread, micros, message: message.bytes })
+  }
+}
+
+// Leaves a gap where records of 32 bytes belong.
+pub fn lose_records(edit ring: Writer, count: Size) {
+  for _ in 0..count { _ = ring.reserve(event("lost".bytes)) }
 }
 
 // Writes a record of 64 bytes, the largest that a ring of 256 can have.
