@@ -7,7 +7,7 @@ import ./dump
 import ./exercise { Plan }
 import ./layout { Capacity }
 import ./practice { Damage }
-import ./report { Detail }
+import ./report { Detail, RecordCount, Selection }
 
 // Recovers trace records from the rings in a memory dump.
 type Command =
@@ -21,7 +21,9 @@ data Scan {
 }
 
 data Threads {
-  ring: cli.AnyText?,  // show only the rings with this name, and those with a damaged header
+  last: RecordCount = 3,  // show each thread's last N records
+  thread: List<u16>,      // show only these threads
+  ring: cli.AnyText?,     // show only the rings with this name, and those with a damaged header
 }
 
 data Generate {
@@ -35,7 +37,7 @@ data Generate {
 Command is cli.Cli
 Generate is cli.Cli { damage as "--damage" }
 Scan is cli.Cli { summary as "-s --summary", ring as "--ring NAME" }
-Threads is cli.Cli { ring as "--ring NAME" }
+Threads is cli.Cli { thread as "--thread T", ring as "--ring NAME" }
 
 fn scan(file: cli.FileOrDash, detail: Detail, ring: cli.AnyText?) -> u8 {
   // A scan never changes a file.
@@ -76,7 +78,10 @@ fn main() -> u8 {
   command = cli.read<Command>("ringread") catch e { return cli.report(e) }
   match command {
     :scan(file, options) => scan(file, if options.summary { :summary } else { :full }, options.ring)
-    :threads(file, options) => scan(file, :threads, options.ring)
+    :threads(file, options) => {
+      selection = Selection { last: options.last, only: Set.of(options.thread) }
+      scan(file, :threads(selection), options.ring)
+    }
     :generate(file, options) => generate(file.path(), options)
   } catch e {
     io.report(2, "ringread: {e}")

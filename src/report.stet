@@ -8,7 +8,12 @@ import ./records { Micros, Record, Ring, State }
 import ./recovery { Reading, Recovery, Votes }
 import ./threads { Block }
 
-pub type Detail = full | summary | threads
+pub type Detail = full | summary | threads(Selection)
+
+pub type RecordCount = Int where it >= 1, "must be 1 or more"
+
+// A block shows its thread's `last` records. Every thread has one if `only` is empty.
+pub data Selection { last: RecordCount, only: Set<u16> = Set() }
 
 // Passes on the report a line or so at a time, and returns whether anything is doubtful.
 pub fn write_ring<E>(ring: Ring, found: Recovery, detail: Detail, add: fn([u8]) fails E) -> Bool {
@@ -21,7 +26,11 @@ pub fn write_ring<E>(ring: Ring, found: Recovery, detail: Detail, add: fn([u8]) 
     add("\n")
   })
 
+  // A record that isn't committed is a doubt, even if its thread's block is left out.
   is_doubtful
+    or (detail is :threads(_) and found.readings.any(reading => {
+      found.timeline(reading).any(record => record.state is not :committed)
+    }))
 }
 
 spec fn were_printed(group: [Record]) -> Bool {
@@ -74,7 +83,7 @@ fn write_lines<E>(ring: Ring, found: Recovery, detail: Detail, print: fn(Str) fa
 
     if count > 1 { print("? reading {i + 1} of {count}") }
     write_reading(ring, found.timeline(reading), reading.votes, detail, print)
-    if detail is :threads { write_threads(ring, found, reading, print) }
+    if detail is :threads(selection) { write_threads(ring, found, reading, selection, print) }
   }
 
   write_leftovers(ring, found.leftovers(), detail, print)
@@ -118,24 +127,42 @@ fn write_reading<E>(
       if gap.missing > 0 { print(gap_line(gap, record)) }
     }
 
-    if detail is :threads or (detail is :summary and record.state is :committed) { continue }
+    if detail is :threads(_) or (detail is :summary and record.state is :committed) { continue }
     print_record(edit line, mark_of(record), ring, record, print)
   }
 }
 
-fn write_threads<E>(ring: Ring, found: Recovery, reading: Reading, print: fn(Str) fails E) {
+fn write_threads<E>(
+  ring: Ring,
+  found: Recovery,
+  reading: Reading,
+  selection: Selection,
+  print: fn(Str) fails E,
+) {
   proved require found.is_of(ring) and found.readings.has(reading)
 
   timeline = found.timeline(reading)
   is_end_in_doubt = found.readings.size > 1
     or not found.rivals.is_empty()
     or pointers.check_head(ring.header, timeline, reading.votes) is not :confirmed
+
+  var absent = copy selection.only
   for block in threads.blocks(timeline, ring.header.capacity, is_end_in_doubt) {
-    write_block(ring, timeline, block, print)
+    if not selection.only.is_empty() and not selection.only.has(block.thread) { continue }
+    write_block(ring, timeline, block, selection.last, print)
+    _ = absent.swap_remove(block.thread)
   }
+
+  for thread in absent.keys().sorted() { print("  thread {thread}: no record in this timeline") }
 }
 
-fn write_block<E>(ring: Ring, timeline: [Record], block: Block, print: fn(Str) fails E) {
+fn write_block<E>(
+  ring: Ring,
+  timeline: [Record],
+  block: Block,
+  last: RecordCount,
+  print: fn(Str) fails E,
+) {
   proved require marks.are_in(ring, timeline)
   proved require every at in block.places { 0 <= at < timeline.size }
 
@@ -145,7 +172,7 @@ fn write_block<E>(ring: Ring, timeline: [Record], block: Block, print: fn(Str) f
   add_seconds(edit line, block.silence)
   print(line)
 
-  shown = block.places.last_items(3)
+  shown = block.places.last_items(last)
   for i, at in shown {
     if i > 0 {
       lost = threads.lost_between(timeline, shown[i - 1], at)

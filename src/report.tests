@@ -289,6 +289,8 @@ test "a timeline isn't disputed if one of its records has its bytes to itself" {
     """
 }
 
+const by_thread: Detail = :threads(Selection { last: 3 })
+
 test "a block says what the gaps among its records lost, and warns of a gap after them" {
   var writer = net_ring(512)
   write_events(edit writer, [(1, 635, "poll"), (2, 2164, "lock")])
@@ -298,7 +300,7 @@ test "a block says what the gaps among its records lost, and warns of a gap afte
   write_events(edit writer, [(1, 7290, "poll"), (2, 8039, "wait")])
   lose_records(edit writer, 1)
   write_events(edit writer, [(1, 10298, "poll"), (3, 11293, "send")])
-  expect report_on(writer.ring(), :threads) == """
+  expect report_on(writer.ring(), by_thread) == """
       start: #0 of session 0000000a, supported by the tail, the head and the records
       tail 0x00000000: confirmed
       head 0x00000160: confirmed
@@ -329,7 +331,7 @@ test "each reading of a tie has its own blocks, which all warn" {
   writer.restart(0xb)
   write_events(edit writer, [(2, 587, "boot"), (1, 1109, "poll")])
   writer.header.head = 64
-  expect report_on(writer.ring(), :threads) == """
+  expect report_on(writer.ring(), by_thread) == """
     ? AMBIGUOUS: the evidence supports 2 starting points equally. Each is shown.
     ? reading 1 of 2
       start: #0 of session 0000000a, supported by the head and the records
@@ -362,7 +364,7 @@ test "a block of a disputed ring warns, though the head is confirmed" {
   writer.restart(0xb)
   write_records(edit writer, 2)
   writer.header = stale
-  text = report_on(writer.ring(), :threads)
+  text = report_on(writer.ring(), by_thread)
   expect text.starts_with("? disputed") and text.contains("\n  head 0x00000050: confirmed\n")
   expect text.contains("\"message 0001\"\n?   this may not be its last record\n~ leftovers")
 }
@@ -370,7 +372,7 @@ test "a block of a disputed ring warns, though the head is confirmed" {
 test "a wrong tail alone gives a block no warning" {
   var writer = ring_after(2)
   writer.header.tail = 4
-  expect report_on(writer.ring(), :threads).ends_with("thread 3  \"message 0001\"")
+  expect report_on(writer.ring(), by_thread).ends_with("thread 3  \"message 0001\"")
 }
 
 test "a long gap is counted in plain digits, across the wrap of the sequence numbers" {
@@ -379,6 +381,6 @@ test "a long gap is counted in plain digits, across the wrap of the sequence num
   write_records(edit writer, 1)
   lose_records(edit writer, 1234)
   write_records(edit writer, 1)
-  expect report_on(writer.ring(), :threads)
+  expect report_on(writer.ring(), by_thread)
     .contains("\n?   1234 lost records may be this thread's\n")
 }
