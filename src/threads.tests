@@ -1,0 +1,168 @@
+// Compares the report by thread with a slow model, which knows only the text of scan's full report.
+import ./records { Ring }
+import ./recovery
+import ./report { Detail, Selection }
+import ./samples { empty_ring }
+import ./writer { Event, Writer }
+
+// A record's line, and how many records the timeline had lost before it.
+data Row { line: Text, thread: Int, micros: Int, state: Text, lost: Int }
+
+fn number_in(word: Str) -> Int {
+  word.trim_chars(ascii_set("#s")).replace(".", "").to_int() else panic("expected a number")
+}
+
+fn parse_row(line: Str, lost: Int) -> Row {
+  words = line[1..].words().list()
+  state = match words[5] {
+    "UNFINISHED," => "unfinished"
+    "CORRUPT," => "corrupt"
+    "CUT" => "cut off"
+    else => "committed"
+  }
+
+  Row { line, thread: number_in(words[4]), micros: number_in(words[2]), state, lost }
+}
+
+fn lost_in(gap_line: Str) -> Int {
+  ends = gap_line.words().filter(word => word.starts_with("#")).map(word => number_in(word))
+  (ends[ends.size - 1] - ends[0]).floor_mod(1 << 32) + 1
+}
+
+fn model_heading(own: [Row], latest: Int) -> Text {
+  var counts = List<Text>()
+  for state in ["committed", "unfinished", "corrupt", "cut off"] {
+    count = own.count(row => row.state == state)
+    if count > 0 { counts.push("{count} {state}") }
+  }
+
+  mark = if own.any(row => row.state != "committed") { "?" } else { " " }
+  digits = (latest - own[own.size - 1].micros).zero_pad(7)
+  silence = "{digits[..digits.size - 6]}.{digits.last_bytes(6)}s"
+  "{mark} thread {own[0].thread}: {counts.join(", ")}, silent for {silence}"
+}
+
+// What takes the place of a timeline's lines for records and gaps.
+fn model_timeline(lines: [Text], selection: Selection, always_warns: Bool) -> List<Text> {
+  var out = List<Text>(), rows = List<Row>(), lost = 0, latest = 0
+  for line in lines {
+    if line.starts_with("?   gap") {
+      out.push(line)
+      lost += lost_in(line)
+    } else {
+      rows.push(parse_row(line, lost))
+      latest = max(latest, rows[rows.size - 1].micros)
+    }
+  }
+
+  for at, last in rows {
+    if rows[at + 1..].any(row => row.thread == last.thread) { continue }
+    if selection.only.size > 0 and not selection.only.has(u16(last.thread)) { continue }
+    own = rows.filter(row => row.thread == last.thread)
+    out.push(model_heading(own, latest))
+    for i, row in own {
+      if own.size - i > selection.last { continue }
+      out.push(row.line)
+      next = own.get(i + 1) else break
+      match next.lost - row.lost {
+        0 => {}
+        1 => out.push("?   1 lost record may be this thread's")
+        else => out.push("?   {next.lost - row.lost} lost records may be this thread's")
+      }
+    }
+
+    if always_warns or lost > last.lost { out.push("?   this may not be its last record") }
+  }
+
+  absent = selection.only.keys().filter(thread => rows.all(row => row.thread != thread))
+  out + absent.sorted().map(thread => "  thread {thread}: no record in this timeline")
+}
+
+fn is_record_or_gap(line: Str) -> Bool { line.starts_with("    ") or line.starts_with("?   ") }
+
+fn model(full: [Text], selection: Selection) -> List<Text> {
+  is_contested = full.any(line => line.starts_with("? disputed") or line.starts_with("? AMBIGUOUS"))
+  var out = List<Text>()
+  for lines in full.chunks_by(line => is_record_or_gap(line)) {
+    if is_record_or_gap(lines[0]) {
+      is_head_confirmed = out[out.size - 2].ends_with(": confirmed")
+      out.append(model_timeline(lines, selection, is_contested or not is_head_confirmed))
+    } else {
+      out.append(lines.filter(line => not line.starts_with("~   ")))
+    }
+  }
+
+  out
+}
+
+fn report_on(ring: Ring, detail: Detail) -> (List<Text>, Bool) {
+  var text = List<u8>()
+  is_doubtful = report.write_ring(ring, recovery.recover(ring), detail, piece => text.extend(piece))
+  (text.utf8_lossy().lines().map(line => "{line}"), is_doubtful)
+}
+
+fn check(ring: Ring, selection: Selection) {
+  (full, is_doubtful) = report_on(ring, :full)
+  expect report_on(ring, :threads(selection)) == (model(full, selection), is_doubtful)
+
+  everyone = Selection { last: selection.last }
+  (lines, _) = report_on(ring, :threads(everyone))
+  expect lines == model(full, everyone)
+  expect lines.any(line => line.starts_with("?")) == is_doubtful
+}
+
+type Thread = u16 where it < 4
+type Count = Int where 1 <= it <= 5
+type Mishap = unfinished | corrupt | lost | restart
+
+data Step { thread: Thread, micros: Micros, mishap: Mishap? }
+
+fn take_step(edit writer: Writer, step: Step) {
+  if step.mishap == :restart { writer.restart(writer.session + 1) }
+  slot =
+    writer.reserve(Event { thread: step.thread, micros: step.micros, message: "message".bytes })
+  if step.mishap == :lost { return }
+  writer.begin(slot)
+  if step.mishap == :unfinished { return }
+  writer.commit(slot)
+  if step.mishap == :corrupt { writer.store(slot.offset + 24, "M") }
+}
+
+test "the blocks match the model, and a ring is doubtful just if scan says so" (
+  steps: [Step; 20],
+  last: Count,
+  only: List<Thread>,
+  head: u8?,
+  tail: u8?,
+  cut: u8?,
+) {
+  selection = Selection { last, only: Set.of(only) }
+  var writer = empty_ring(512)
+  writer.next_sequence = 0xffff_fffc
+  for step in steps {
+    take_step(edit writer, step)
+    check(writer.ring(), selection)
+
+    header = layout.Header {
+      ..writer.header,
+      head: head.map(word => u32(word) * 4) else writer.header.head,
+      tail: tail.map(word => u32(word) * 4) else writer.header.tail,
+    }
+
+    check(Ring { header, area: writer.area[..512 - Int(cut else 0)] }, selection)
+  }
+}
+
+// A table of all 65,536 threads for each reading would run out of time.
+test "a tie of 30,000 readings has a block for each" {
+  var writer = empty_ring(30_000 * 28)
+  for session in 0..30_000 {
+    writer.restart(u32(session))
+    writer.next_sequence = 1
+    writer.write(Event { thread: 65535, micros: 0, message: [] })
+  }
+
+  (writer.header.head, writer.header.tail) = (1, 1)
+  (lines, _) = report_on(writer.ring(), :threads(Selection { last: 3 }))
+  expect lines.count(line => line.starts_with("  thread 65535: 1 committed")) == 30_000
+}
