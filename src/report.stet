@@ -55,6 +55,13 @@ fn write_lines<E>(ring: Ring, found: Recovery, detail: Detail, print: fn(Str) fa
 
   claim if succeeds { (announce_tie returned _) == (found.readings.size > 1) }
 
+  // Every side of a tie has its own blocks too.
+  claim if succeeds and detail is :threads(_) {
+    every reading in found.readings {
+      any write_threads(reading: shown) returned _ { shown == reading }
+    }
+  }
+
   header = ring.header
   if ring.area.size < header.capacity {
     print("? cut off: the dump ends after {ring.area.size} of the ring's bytes")
@@ -141,13 +148,40 @@ fn write_threads<E>(
 ) {
   proved require found.is_of(ring) and found.readings.has(reading)
 
+  // Every thread that's wanted has a block.
+  claim if succeeds {
+    every record in found.records[reading.from..reading.to] {
+      if selection.only.is_empty() or selection.only.has(record.thread) {
+        any write_block(block: written) returned _ { written.thread == record.thread }
+      }
+    }
+  }
+
+  // A block has all of its thread's records, and warns exactly if one of these is so.
+  claim before write_block(timeline: shown, block: written) {
+    shown == found.records[reading.from..reading.to]
+      and written.is_of(shown)
+      and written.may_have_more
+        == (threads.has_gap_after(shown, written.last_place())
+          or ring.header.head != marks.end_of(found.records[reading.to - 1], ring.header.capacity)
+          or found.rivals.size > 0
+          or found.readings.size > 1)
+  }
+
   timeline = found.timeline(reading)
   is_end_in_doubt = found.readings.size > 1
     or not found.rivals.is_empty()
     or pointers.check_head(ring.header, timeline, reading.votes) is not :confirmed
 
   var absent = copy selection.only
-  for block in threads.blocks(timeline, ring.header.capacity, is_end_in_doubt) {
+  blocks = threads.blocks(timeline, ring.header.capacity, is_end_in_doubt)
+  for i, block in blocks {
+    invariant every done in blocks[..i] {
+      if selection.only.is_empty() or selection.only.has(done.thread) {
+        any write_block(block: written) returned _ { written.thread == done.thread }
+      }
+    }
+
     if not selection.only.is_empty() and not selection.only.has(block.thread) { continue }
     write_block(ring, timeline, block, selection.last, print)
     _ = absent.swap_remove(block.thread)
@@ -164,7 +198,19 @@ fn write_block<E>(
   print: fn(Str) fails E,
 ) {
   proved require marks.are_in(ring, timeline)
-  proved require every at in block.places { 0 <= at < timeline.size }
+  proved require block.is_of(timeline)
+
+  // The last record that's printed is the thread's last in the timeline.
+  claim if succeeds {
+    every at, record in timeline {
+      if record.thread == block.thread
+          and every later in at + 1..timeline.size { timeline[later].thread != block.thread } {
+        last print_record(record: printed) returned _ and printed == record
+      }
+    }
+  }
+
+  claim if succeeds { (warn_of_more returned _) == block.may_have_more }
 
   states = block.places.map(at => timeline[at].state)
   mark = if states.all(state => state is :committed) { ' ' } else { '?' }
@@ -173,7 +219,14 @@ fn write_block<E>(
   print(line)
 
   shown = block.places.last_items(last)
+  prove shown[shown.size - 1] == block.last_place()
+  prove timeline[block.last_place()].thread == block.thread
+  prove every at, record in timeline { record.thread != block.thread or at <= block.last_place() }
   for i, at in shown {
+    invariant if i > 0 {
+      last print_record(record: printed) returned _ and printed == timeline[shown[i - 1]]
+    }
+
     if i > 0 {
       lost = threads.lost_between(timeline, shown[i - 1], at)
       noun = if lost == 1 { "record" } else { "records" }
@@ -183,8 +236,10 @@ fn write_block<E>(
     print_record(edit line, mark_of(timeline[at]), ring, timeline[at], print)
   }
 
-  if block.may_have_more { print("?   this may not be its last record") }
+  if block.may_have_more { warn_of_more(print) }
 }
+
+fn warn_of_more<E>(print: fn(Str) fails E) { print("?   this may not be its last record") }
 
 // An undamaged ring may have leftovers, so they don't count as doubt, and have a mark of their own.
 fn write_leftovers<E>(ring: Ring, leftovers: [Record], detail: Detail, print: fn(Str) fails E) {
