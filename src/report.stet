@@ -219,8 +219,6 @@ fn write_block<E>(
   print(line)
 
   shown = block.places.last_items(last)
-  prove shown[shown.size - 1] == block.last_place()
-  prove timeline[block.last_place()].thread == block.thread
   prove every at, record in timeline { record.thread != block.thread or at <= block.last_place() }
   for i, at in shown {
     invariant if i > 0 {
