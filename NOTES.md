@@ -68,4 +68,5 @@
   header's name counts as it stands, so its ring can be the one that has the name.
 - A ring keeps its number and its lines under `--ring`, so it may lie inside one that isn't shown.
 - `--last` takes 1 or more, in a signed 64-bit number, and `--thread` takes 0 to 65535. Any other
-  value is an error that names the option. If `--last` or `--ring` is repeated, the last one counts.
+  value is an error that names the option. If `--last` or `--ring` is repeated, only its last value
+  is looked at.
