@@ -1,5 +1,11 @@
 # Notes
 
+## Open questions
+- With `threads --match`, should a block show its thread's last record if that doesn't match? The
+  ticket asks for the last matching records, but rule 10 says that every block shows the last one,
+  and the ticket doesn't name that rule. So rule 10 is kept, and that record follows the matching
+  ones, on an ordinary line. To leave it out, the owner would have to change rule 10.
+
 ## Rules that must always hold
 1. An undamaged ring yields exactly its committed records, in order.
 2. An unfinished or altered record is never presented as complete.
@@ -18,6 +24,7 @@
     reading's head isn't `confirmed`, or the ring is `disputed` or `AMBIGUOUS`.
 11. `threads` hides no doubt. A doubtful ring that's shown without `--thread` has a `?` line, and
     rules 2, 3, 8 and 9 hold for it as they do for `scan`.
+12. `scan --match` shows every matching record, even where the text runs across the wrap.
 
 ## Other rules
 - The layout stays as it is, since the dumps come from writers that we can't change.
@@ -68,5 +75,15 @@
   header's name counts as it stands, so its ring can be the one that has the name.
 - A ring keeps its number and its lines under `--ring`, so it may lie inside one that isn't shown.
 - `--last` takes 1 or more, in a signed 64-bit number, and `--thread` takes 0 to 65535. Any other
-  value is an error that names the option. If `--last` or `--ring` is repeated, only its last value
-  is looked at.
+  value is an error that names the option. If `--last`, `--ring` or `--match` is repeated, only its
+  last value is looked at.
+- A committed record matches if its message has the bytes of `--match`'s text, which may be empty or
+  begin with a dash. Padding, escapes and the line's other columns aren't searched. A record that
+  isn't committed always matches.
+- `scan --match` leaves out the lines of the records that don't match, in every timeline and among
+  the leftovers, and no other line. With `--summary` it changes nothing.
+- With `--match`, a block shows its thread's last three matching records, or N, and then its last
+  record if that doesn't match (rule 10). Its heading, its place and its warning go by all of the
+  thread's records.
+- A thread with no matching record has no block, and isn't said to have no record.
+- `--match` changes neither the last line nor the exit code, even if nothing matches.
