@@ -18,6 +18,7 @@ type Command =
 data Scan {
   summary: Bool,       // leave out the committed records, and only count the leftovers
   ring: cli.AnyText?,  // show only the rings with this name, and those with a damaged header
+  text: cli.AnyText?,  // show only the records that contain TEXT, and those that aren't committed
 }
 
 data Threads {
@@ -36,14 +37,25 @@ data Generate {
 
 Command is cli.Cli
 Generate is cli.Cli { damage as "--damage" }
-Scan is cli.Cli { summary as "-s --summary", ring as "--ring NAME" }
+
+Scan is cli.Cli {
+  summary as "-s --summary", ring as "--ring NAME", text as "--match TEXT"
+}
+
 Threads is cli.Cli { thread as "--thread T", ring as "--ring NAME" }
+
+fn bytes_of(given: cli.AnyText) -> List<u8> { system.raw_name_bytes(given.text()) }
+
+fn Scan.detail(self) -> Detail {
+  if @summary { return :summary }
+  if @text is some(text) { :matching(bytes_of(text)) } else { :full }
+}
 
 fn scan(file: cli.FileOrDash, detail: Detail, ring: cli.AnyText?) -> u8 {
   // A scan never changes a file.
   claim never uses files except [files.read]
 
-  name = ring.map(given => system.raw_name_bytes(given.text()))
+  name = ring.map(bytes_of)
   var is_clean = false
   io.with_stdout(add => {
     input = io.reader_or_stdin(file.path())
@@ -77,7 +89,7 @@ fn generate(path: Path, options: Generate) -> u8 {
 fn main() -> u8 {
   command = cli.read<Command>("ringread") catch e { return cli.report(e) }
   match command {
-    :scan(file, options) => scan(file, if options.summary { :summary } else { :full }, options.ring)
+    :scan(file, options) => scan(file, options.detail(), options.ring)
     :threads(file, options) => {
       selection = Selection { last: options.last, only: Set.of(options.thread) }
       scan(file, :threads(selection), options.ring)

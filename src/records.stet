@@ -206,3 +206,8 @@ pub fn Ring.message(self, record: Record) -> List<u8> {
   if offset > @area.size { return [] }
   @rejoin(offset, Int(record.length) - min_length)
 }
+
+// A record that isn't committed always matches, since its bytes may not be what its thread meant.
+pub fn Ring.matches(self, record: Record, text: [u8]) -> Bool {
+  text.is_empty() or record.state is not :committed or @message(record).contains(text)
+}

@@ -28,6 +28,23 @@ test "a record is rejoined wherever the wrap cuts it" {
   }
 }
 
+test "any part of a message matches wherever the wrap cuts it, and its neighbors don't" {
+  message = "over the wrap".bytes
+  for offset in 256 - 48..256 by 4 {
+    var writer = empty_ring()
+    writer.header.head = u32(offset)
+    writer.write(event(message))
+    ring = writer.ring()
+    record = ring.survey()[0]
+    for from in 0..message.size {
+      for to in from..=message.size { expect ring.matches(record, message[from..to]) }
+    }
+
+    // The lap before it and the padding after it are both zeros.
+    expect not ring.matches(record, [0])
+  }
+}
+
 test "the shortest and longest records are found at every offset" {
   message = List.filled(each(0, 996), u8('x'))
   for offset in 0..4096 by 4 {

@@ -8,7 +8,11 @@ import ./records { Micros, Record, Ring, State }
 import ./recovery { Reading, Recovery, Votes }
 import ./threads { Block }
 
-pub type Detail = full | summary | threads(Selection)
+pub type Detail =
+  | full
+  | matching(text: List<u8>)  // The full report, without the records that don't match.
+  | summary
+  | threads(Selection)
 
 pub type RecordCount = Int where it >= 1, "must be 1 or more"
 
@@ -134,8 +138,19 @@ fn write_reading<E>(
       if gap.missing > 0 { print(gap_line(gap, record)) }
     }
 
-    if detail is :threads(_) or (detail is :summary and record.state is :committed) { continue }
-    print_record(edit line, mark_of(record), ring, record, print)
+    if detail.lists(ring, record) {
+      print_record(edit line, mark_of(record), ring, record, print)
+    }
+  }
+}
+
+// Whether a record has a line in its timeline. A thread's block is another matter.
+fn Detail.lists(self, ring: Ring, record: Record) -> Bool {
+  match self {
+    :full => true
+    :matching(text) => ring.matches(record, text)
+    :summary => record.state is not :committed
+    :threads(_) => false
   }
 }
 
@@ -253,11 +268,11 @@ fn write_leftovers<E>(ring: Ring, leftovers: [Record], detail: Detail, print: fn
     print(
       "~ leftovers of session {group[0].session.hex(8)}, not in the current lap: {tally(group)}"
     )
-    if detail is not :full { continue }
+    if detail is :summary | :threads(_) { continue }
     for at, record in group {
       invariant were_printed(groups[..i].flat_map(done => done)) and were_printed(group[..at])
 
-      print_record(edit line, '~', ring, record, print)
+      if detail.lists(ring, record) { print_record(edit line, '~', ring, record, print) }
     }
   }
 }

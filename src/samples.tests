@@ -36,6 +36,13 @@ pub fn write_events(edit ring: Writer, events: [(u16, Int, Str)]) {
   }
 }
 
+// Stops the thread after the first `size` bytes of its message.
+pub fn write_unfinished(edit ring: Writer, unfinished: Event, size: Size) {
+  slot = ring.reserve(unfinished)
+  ring.begin(slot)
+  ring.fill(slot, size)
+}
+
 // Leaves a gap where records of 32 bytes belong.
 pub fn lose_records(edit ring: Writer, count: Size) {
   for _ in 0..count { _ = ring.reserve(event("lost".bytes)) }
