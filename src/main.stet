@@ -23,8 +23,9 @@ data Scan {
 
 data Threads {
   last: RecordCount = 3,  // show each thread's last N records
-  thread: List<u16>,      // show only these threads
-  ring: cli.AnyText?,     // show only the rings with this name, and those with a damaged header
+  thread: List<u16>,  // show only these threads
+  ring: cli.AnyText?,  // show only the rings with this name, and those with a damaged header
+  text: cli.AnyText?,  // pick the N among those with TEXT or not committed, and add the very last
 }
 
 data Generate {
@@ -42,13 +43,19 @@ Scan is cli.Cli {
   summary as "-s --summary", ring as "--ring NAME", text as "--match TEXT"
 }
 
-Threads is cli.Cli { thread as "--thread T", ring as "--ring NAME" }
+Threads is cli.Cli {
+  thread as "--thread T", ring as "--ring NAME", text as "--match TEXT"
+}
 
 fn bytes_of(given: cli.AnyText) -> List<u8> { system.raw_name_bytes(given.text()) }
 
 fn Scan.detail(self) -> Detail {
   if @summary { return :summary }
   if @text is some(text) { :matching(bytes_of(text)) } else { :full }
+}
+
+fn Threads.detail(self) -> Detail {
+  :threads(Selection { last: @last, only: Set.of(@thread), text: @text.map(bytes_of) else [] })
 }
 
 fn scan(file: cli.FileOrDash, detail: Detail, ring: cli.AnyText?) -> u8 {
@@ -90,10 +97,7 @@ fn main() -> u8 {
   command = cli.read<Command>("ringread") catch e { return cli.report(e) }
   match command {
     :scan(file, options) => scan(file, options.detail(), options.ring)
-    :threads(file, options) => {
-      selection = Selection { last: options.last, only: Set.of(options.thread) }
-      scan(file, :threads(selection), options.ring)
-    }
+    :threads(file, options) => scan(file, options.detail(), options.ring)
     :generate(file, options) => generate(file.path(), options)
   } catch e {
     io.report(2, "ringread: {e}")

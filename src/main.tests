@@ -779,7 +779,7 @@ test "--match takes any bytes or a dash, and its last value counts" with scenari
   writer.write(Event { thread: 1, micros: 0, message: concat(["<", text, ">"]) })
   with_tool(() => {
     options = "--match message --match '{system.decode_file_name(text)}'"
-    result = run_command("scan {options} -", input: writer.image())
+    result = run_command("{each("scan", "threads")} {options} -", input: writer.image())
     expect result.exit_code == 0 and result.stdout.count("    0x") == 1
     expect result.stdout.contains("    0x00000028  #1  ")
   })
@@ -789,8 +789,78 @@ test "a line's other columns aren't searched, and matching nothing is no doubt" 
   text = each("thread", "#0", "0x0", "\"", "x".repeat(2000))
   image = ring_after(9).image()
   with_tool(() => {
-    expect run_command("scan --match '{text}' -", input: image)
+    expect run_command("{each("scan", "threads")} --match '{text}' -", input: image)
       == CommandResult { stdout: run_command("scan --summary -", input: image).stdout }
+  })
+}
+
+test "a block shows its last three matching records, and a thread with none has no block"
+    with scenarios {
+  var writer = net_ring(512)
+  write_events(edit writer, [
+    (7, 1138, "lock a"),
+    (7, 2065, "unlock a"),
+    (1, 3092, "poll"),
+    (7, 3597, "lock a"),
+    (2, 5120, "lock b"),
+    (7, 6267, "read"),
+    (2, 7225, "send"),
+    (7, 8231, "lock b"),
+    (2, 9314, "lock a"),
+    (1, 10093, "poll"),
+  ])
+
+  stdout = """
+    ring 1 "net" at 0x00000000, 512 bytes
+      start: #0 of session 0000000a, supported by the tail, the head and the records
+      tail 0x00000000: confirmed
+      head 0x00000158: confirmed
+      timeline: 10 committed
+      thread 7: 5 committed, silent for 0.001862s
+        0x00000024  #1  0.002065s  thread 7  "unlock a"
+        0x00000068  #3  0.003597s  thread 7  "lock a"
+        0x000000f0  #7  0.008231s  thread 7  "lock b"
+      thread 2: 3 committed, silent for 0.000779s
+        0x0000008c  #4  0.005120s  thread 2  "lock b"
+        0x00000114  #8  0.009314s  thread 2  "lock a"
+
+    556 bytes scanned: 1 ring, 0 with doubtful parts, 0 more not read
+
+    """
+  with_tool(() => {
+    expect run_command("threads --match lock -", input: writer.image()) == CommandResult { stdout }
+  })
+}
+
+test "with --match and --thread, only a thread with no record at all is said to have none"
+    with scenarios {
+  var writer = net_ring(512)
+  write_events(edit writer, [(2, 584, "lock a"), (2, 2057, "lock b"), (1, 3092, "poll")])
+  lose_records(edit writer, 1)
+  write_events(edit writer, [(2, 5159, "send"), (4, 5957, "lock c"), (2, 6711, "lock d")])
+  write_message(edit writer, 7535, "poll")
+  write_unfinished(edit writer, Event { thread: 3, micros: 8316, message: "lock e".bytes }, 2)
+  stdout = """
+    ring 1 "net" at 0x00000000, 512 bytes
+      start: #0 of session 0000000a, supported by the tail, the head and the records
+      tail 0x00000000: confirmed
+      head 0x00000134: confirmed
+      timeline: 7 committed, 1 unfinished
+    ?   gap of 32 bytes: #3 is lost
+      thread 2: 4 committed, silent for 0.001605s
+        0x00000024  #1  0.002057s  thread 2  "lock b"
+    ?   1 lost record may be this thread's
+        0x000000cc  #6  0.006711s  thread 2  "lock d"
+    ? thread 3: 1 unfinished, silent for 0.000000s
+    ?   0x00000110  #8  0.008316s  thread 3  UNFINISHED, raw bytes "lo\\x00\\x00\\x00\\x00"
+      thread 9: no record in this timeline
+
+    556 bytes scanned: 1 ring, 1 with doubtful parts, 0 more not read
+
+    """
+  command = "threads --match lock --last 2 --thread 1 --thread 2 --thread 3 --thread 9 -"
+  with_tool(() => {
+    expect run_command(command, input: writer.image()) == CommandResult { exit_code: 1, stdout }
   })
 }
 

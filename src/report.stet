@@ -16,8 +16,9 @@ pub type Detail =
 
 pub type RecordCount = Int where it >= 1, "must be 1 or more"
 
-// A block shows its thread's `last` records. Every thread has one if `only` is empty.
-pub data Selection { last: RecordCount, only: Set<u16> = Set() }
+// A block shows its thread's `last` records that match `text`. No thread is ruled out by `only` if
+// that's empty.
+pub data Selection { last: RecordCount, only: Set<u16> = Set(), text: List<u8> = [] }
 
 // Passes on the report a line or so at a time, and returns whether anything is doubtful.
 pub fn write_ring<E>(ring: Ring, found: Recovery, detail: Detail, add: fn([u8]) fails E) -> Bool {
@@ -198,22 +199,40 @@ fn write_threads<E>(
     }
 
     if not selection.only.is_empty() and not selection.only.has(block.thread) { continue }
-    write_block(ring, timeline, block, selection.last, print)
     _ = absent.swap_remove(block.thread)
+    shown = places_to_show(ring, timeline, block, selection)
+    if not shown.is_empty() { write_block(ring, timeline, block, shown, print) }
   }
 
   for thread in absent.keys().sorted() { print("  thread {thread}: no record in this timeline") }
+}
+
+// The places of a thread's last matching records, oldest first. If there are any, its very last
+// record is shown too, matching or not, so that no other can be taken for its last.
+fn places_to_show(ring: Ring, timeline: [Record], block: Block, selection: Selection) -> List<Int> {
+  proved require block.is_of(timeline)
+
+  var shown = List<Int>()
+  for at in reverse block.places {
+    if shown.size == selection.last { break }
+    if ring.matches(timeline[at], selection.text) { shown.push(at) }
+  }
+
+  shown.reverse()
+  if shown.last() is some(at) and at != block.last_place() { shown.push(block.last_place()) }
+  shown
 }
 
 fn write_block<E>(
   ring: Ring,
   timeline: [Record],
   block: Block,
-  last: RecordCount,
+  shown: [Int],
   print: fn(Str) fails E,
 ) {
   proved require marks.are_in(ring, timeline)
   proved require block.is_of(timeline)
+  proved require shown.last() == block.last_place() and every at in shown { block.places.has(at) }
 
   // The last record that's printed is the thread's last in the timeline.
   claim if succeeds {
@@ -233,7 +252,6 @@ fn write_block<E>(
   add_seconds(edit line, block.silence)
   print(line)
 
-  shown = block.places.last_items(last)
   prove every at, record in timeline { record.thread != block.thread or at <= block.last_place() }
   for i, at in shown {
     invariant if i > 0 {

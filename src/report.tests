@@ -369,6 +369,27 @@ test "a block of a disputed ring warns, though the head is confirmed" {
   expect text.contains("\"message 0001\"\n?   this may not be its last record\n~ leftovers")
 }
 
+test "a block ends with its thread's last record, even if that doesn't match" {
+  var writer = net_ring(512)
+  write_events(edit writer, [(1, 1000, "lock a"), (1, 2000, "lock b"), (2, 3000, "lock a")])
+  lose_records(edit writer, 1)
+  write_events(edit writer, [(1, 5000, "read"), (1, 6000, "exit")])
+  expect report_on(writer.ring(), :threads(Selection { last: 1, text: "lock".bytes })) == """
+      start: #0 of session 0000000a, supported by the tail, the head and the records
+      tail 0x00000000: confirmed
+      head 0x000000cc: confirmed
+      timeline: 5 committed
+    ?   gap of 32 bytes: #3 is lost
+      thread 2: 1 committed, silent for 0.003000s
+        0x00000048  #2  0.003000s  thread 2  "lock a"
+    ?   this may not be its last record
+      thread 1: 4 committed, silent for 0.000000s
+        0x00000024  #1  0.002000s  thread 1  "lock b"
+    ?   1 lost record may be this thread's
+        0x000000ac  #5  0.006000s  thread 1  "exit"
+    """
+}
+
 test "a wrong tail alone gives a block no warning" {
   var writer = ring_after(2)
   writer.header.tail = 4
