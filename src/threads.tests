@@ -1,4 +1,5 @@
-// Compares the report by thread with a slow model, which knows only the text of scan's full report.
+// Compares the report by thread, and scan's with --match, with slow models that know only the text
+// of scan's full report.
 import ./records { Ring }
 import ./recovery
 import ./report { Detail, Selection }
@@ -22,6 +23,19 @@ fn parse_row(line: Str, lost: Int) -> Row {
   }
 
   Row { line, thread: number_in(words[4]), micros: number_in(words[2]), state, lost }
+}
+
+// Undoes the escapes in a record's line, and tries the text at each byte of the message.
+fn line_matches(line: Str, text: [u8]) -> Bool {
+  [columns, quoted, _] = line.split('"').list() else panic("a record's line has two quotes")
+  message = quoted.replace("%", "%25").replace("\\x", "%").bytes.percent_decode()
+    else panic("an escape has two digits")
+
+  for at in 0..=message.size {
+    if message[at..].starts_with(text) { return true }
+  }
+
+  columns.ends_with("raw bytes ")
 }
 
 fn lost_in(gap_line: Str) -> Int {
@@ -59,11 +73,14 @@ fn model_timeline(lines: [Text], selection: Selection, always_warns: Bool) -> Li
     if rows[at + 1..].any(row => row.thread == last.thread) { continue }
     if selection.only.size > 0 and not selection.only.has(u16(last.thread)) { continue }
     own = rows.filter(row => row.thread == last.thread)
+    var shown =
+      copy own.filter(row => line_matches(row.line, selection.text)).last_items(selection.last)
+    if shown.is_empty() { continue }
+    shown.push_unique(last)
     out.push(model_heading(own, latest))
-    for i, row in own {
-      if own.size - i > selection.last { continue }
+    for i, row in shown {
       out.push(row.line)
-      next = own.get(i + 1) else break
+      next = shown.get(i + 1) else break
       match next.lost - row.lost {
         0 => {}
         1 => out.push("?   1 lost record may be this thread's")
@@ -105,7 +122,12 @@ fn check(ring: Ring, selection: Selection) {
   (full, is_doubtful) = report_on(ring, :full)
   expect report_on(ring, :threads(selection)) == (model(full, selection), is_doubtful)
 
-  everyone = Selection { last: selection.last }
+  matching = full.filter(
+    line => line[1..].strip_prefix("   0x") is none or line_matches(line, selection.text)
+  )
+  expect report_on(ring, :matching(selection.text)) == (matching, is_doubtful)
+
+  everyone = Selection { ..selection, only: Set() }
   (lines, _) = report_on(ring, :threads(everyone))
   expect lines == model(full, everyone)
   expect lines.any(line => line.starts_with("?")) == is_doubtful
@@ -115,12 +137,20 @@ type Thread = u16 where it < 4
 type Count = Int where 1 <= it <= 5
 type Mishap = unfinished | corrupt | lost | restart
 
-data Step { thread: Thread, micros: Micros, mishap: Mishap? }
+// There are few letters, so that a text often matches. One is escaped, and one looks like padding.
+table Letter | byte: u8 {
+  plain      | 'x'
+  digit      | '2'
+  quote      | '"'
+  zero       | 0
+}
+
+data Step { thread: Thread, micros: Micros, message: [Letter; 7], mishap: Mishap? }
 
 fn take_step(edit writer: Writer, step: Step) {
   if step.mishap == :restart { writer.restart(writer.session + 1) }
-  slot =
-    writer.reserve(Event { thread: step.thread, micros: step.micros, message: "message".bytes })
+  message = step.message.map(letter => letter.byte)
+  slot = writer.reserve(Event { thread: step.thread, micros: step.micros, message })
   if step.mishap == :lost { return }
   writer.begin(slot)
   if step.mishap == :unfinished { return }
@@ -128,15 +158,17 @@ fn take_step(edit writer: Writer, step: Step) {
   if step.mishap == :corrupt { writer.store(slot.offset + 24, "M") }
 }
 
-test "the blocks match the model, and a ring is doubtful just if scan says so" (
+test "the reports match the models, and a ring is doubtful just if scan says so" (
   steps: [Step; 20],
   last: Count,
   only: List<Thread>,
+  letters: [Letter; 3],
   head: u8?,
   tail: u8?,
   cut: u8?,
 ) {
-  selection = Selection { last, only: Set.of(only) }
+  text = letters[..each(0..=3)].map(letter => letter.byte)
+  selection = Selection { last, only: Set.of(only), text }
   var writer = empty_ring(512)
   writer.next_sequence = 0xffff_fffc
   for step in steps {
