@@ -138,6 +138,12 @@ pub spec fn message_of(ring: Ring, record: Record) -> [u8] {
   bytes[min(24, bytes.size)..min(Int(record.length) - 4, bytes.size)]
 }
 
+// Whether --match has to show the record: it isn't committed, or the text is in its message.
+pub spec fn matches(ring: Ring, record: Record, text: [u8]) -> Bool {
+  state_in(bytes_from(ring, record.offset), padded(record.length)) is not :committed
+    or message_of(ring, record).contains(text)
+}
+
 // A record can be judged from the ring's next 1,024 bytes.
 pub proof fn enough_is_read(ring: Ring, offset: Int, bytes: [u8]) {
   require bytes.is_prefix_of(bytes_from(ring, offset))

@@ -209,5 +209,7 @@ pub fn Ring.message(self, record: Record) -> List<u8> {
 
 // A record that isn't committed always matches, since its bytes may not be what its thread meant.
 pub fn Ring.matches(self, record: Record, text: [u8]) -> Bool {
+  claim if marks.is_in(self, record) { result == marks.matches(self, record, text) }
+
   text.is_empty() or record.state is not :committed or @message(record).contains(text)
 }

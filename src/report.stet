@@ -38,17 +38,24 @@ pub fn write_ring<E>(ring: Ring, found: Recovery, detail: Detail, add: fn([u8]) 
     }))
 }
 
-spec fn were_printed(group: [Record]) -> Bool {
+// A full report owes every record a line, and one with --match owes it to those that match.
+spec fn is_owed(ring: Ring, detail: Detail, record: Record) -> Bool {
+  detail is :full or (detail is :matching(text) and marks.matches(ring, record, text))
+}
+
+spec fn owed_were_printed(ring: Ring, detail: Detail, group: [Record]) -> Bool {
   every record in group {
-    any print_record(record: printed) returned _ { printed == record }
+    if is_owed(ring, detail, record) {
+      any print_record(record: printed) returned _ { printed == record }
+    }
   }
 }
 
 fn write_lines<E>(ring: Ring, found: Recovery, detail: Detail, print: fn(Str) fails E) {
   proved require found.is_of(ring)
 
-  // A full report has a line for every record, and any report shows every side of a tie.
-  claim if succeeds and detail is :full { were_printed(found.records) }
+  // No record that's owed a line goes without, and any report shows every side of a tie.
+  claim if succeeds { owed_were_printed(ring, detail, found.records) }
 
   claim if succeeds {
     every reading in found.readings {
@@ -85,11 +92,9 @@ fn write_lines<E>(ring: Ring, found: Recovery, detail: Detail, print: fn(Str) fa
   count = found.readings.size
   if count > 1 { announce_tie(count, print) }
   for i, reading in found.readings {
-    invariant if detail is :full {
-      every at, record in found.records {
-        if recovery.is_in_a_reading(found.readings[..i], at) {
-          any print_record(record: printed) returned _ { printed == record }
-        }
+    invariant every at, record in found.records {
+      if recovery.is_in_a_reading(found.readings[..i], at) and is_owed(ring, detail, record) {
+        any print_record(record: printed) returned _ { printed == record }
       }
     }
 
@@ -121,7 +126,15 @@ fn write_reading<E>(
   }
 
   claim if succeeds and detail is :full { print_record.calls.size == timeline.size }
-  claim if succeeds and detail is :full { were_printed(timeline) }
+  claim if succeeds { owed_were_printed(ring, detail, timeline) }
+
+  // With --match, it prints exactly those that match, in order.
+  claim before print_record(record: printed) {
+    if detail is :matching(text) {
+      timeline.filter(record => marks.matches(ring, record, text)).get(print_record.calls.size)
+        == printed
+    }
+  }
 
   header = ring.header
   start = timeline[0]
@@ -134,9 +147,19 @@ fn write_reading<E>(
 
   var line = ""
   for i, record in timeline {
+    invariant if detail is :matching(text) {
+      print_record.calls.size == timeline[..i].count(done => marks.matches(ring, done, text))
+    }
+
     if i > 0 {
       gap = laps.gap_between(timeline[i - 1], record, header.capacity)
       if gap.missing > 0 { print(gap_line(gap, record)) }
+    }
+
+    prove if detail is :matching(text) {
+      timeline.filter(one => marks.matches(ring, one, text))
+        == timeline[..i].filter(one => marks.matches(ring, one, text))
+          + timeline[i..].filter(one => marks.matches(ring, one, text))
     }
 
     if detail.lists(ring, record) {
@@ -164,10 +187,11 @@ fn write_threads<E>(
 ) {
   proved require found.is_of(ring) and found.readings.has(reading)
 
-  // Every thread that's wanted has a block.
+  // Every thread that's wanted and has a matching record has a block. An empty text rules none out.
   claim if succeeds {
     every record in found.records[reading.from..reading.to] {
-      if selection.only.is_empty() or selection.only.has(record.thread) {
+      if (selection.only.is_empty() or selection.only.has(record.thread))
+          and (selection.text.is_empty() or marks.matches(ring, record, selection.text)) {
         any write_block(block: written) returned _ { written.thread == record.thread }
       }
     }
@@ -193,7 +217,8 @@ fn write_threads<E>(
   blocks = threads.blocks(timeline, ring.header.capacity, is_end_in_doubt)
   for i, block in blocks {
     invariant every done in blocks[..i] {
-      if selection.only.is_empty() or selection.only.has(done.thread) {
+      if (selection.only.is_empty() or selection.only.has(done.thread))
+          and any at in done.places { marks.matches(ring, timeline[at], selection.text) } {
         any write_block(block: written) returned _ { written.thread == done.thread }
       }
     }
@@ -210,7 +235,12 @@ fn write_threads<E>(
 // The places of a thread's last matching records, oldest first. If there are any, its very last
 // record is shown too, matching or not, so that no other can be taken for its last.
 fn places_to_show(ring: Ring, timeline: [Record], block: Block, selection: Selection) -> List<Int> {
+  proved require marks.are_in(ring, timeline)
   proved require block.is_of(timeline)
+  claim result.is_empty()
+    == every at in block.places { not marks.matches(ring, timeline[at], selection.text) }
+  claim result.is_empty() or result.last() == block.last_place()
+  claim every at in result { block.places.has(at) }
 
   var shown = List<Int>()
   for at in reverse block.places {
@@ -275,20 +305,22 @@ fn warn_of_more<E>(print: fn(Str) fails E) { print("?   this may not be its last
 // An undamaged ring may have leftovers, so they don't count as doubt, and have a mark of their own.
 fn write_leftovers<E>(ring: Ring, leftovers: [Record], detail: Detail, print: fn(Str) fails E) {
   proved require marks.are_in(ring, leftovers)
-  claim if succeeds and detail is :full { were_printed(leftovers) }
+  claim if succeeds { owed_were_printed(ring, detail, leftovers) }
+  claim before print_record(record: printed) { is_owed(ring, detail, printed) }
 
   var line = ""
   groups = leftovers.chunks_by(record => record.session)
   prove groups.flat_map(group => group) == leftovers
   for i, group in groups {
-    invariant if detail is :full { were_printed(groups[..i].flat_map(done => done)) }
+    invariant owed_were_printed(ring, detail, groups[..i].flat_map(done => done))
 
     print(
       "~ leftovers of session {group[0].session.hex(8)}, not in the current lap: {tally(group)}"
     )
     if detail is :summary | :threads(_) { continue }
     for at, record in group {
-      invariant were_printed(groups[..i].flat_map(done => done)) and were_printed(group[..at])
+      invariant owed_were_printed(ring, detail, groups[..i].flat_map(done => done))
+      invariant owed_were_printed(ring, detail, group[..at])
 
       if detail.lists(ring, record) { print_record(edit line, '~', ring, record, print) }
     }
