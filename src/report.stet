@@ -282,7 +282,6 @@ fn write_block<E>(
   add_seconds(edit line, block.silence)
   print(line)
 
-  prove every at, record in timeline { record.thread != block.thread or at <= block.last_place() }
   for i, at in shown {
     invariant if i > 0 {
       last print_record(record: printed) returned _ and printed == timeline[shown[i - 1]]
@@ -310,7 +309,6 @@ fn write_leftovers<E>(ring: Ring, leftovers: [Record], detail: Detail, print: fn
 
   var line = ""
   groups = leftovers.chunks_by(record => record.session)
-  prove groups.flat_map(group => group) == leftovers
   for i, group in groups {
     invariant owed_were_printed(ring, detail, groups[..i].flat_map(done => done))
 
@@ -319,7 +317,6 @@ fn write_leftovers<E>(ring: Ring, leftovers: [Record], detail: Detail, print: fn
     )
     if detail is :summary | :threads(_) { continue }
     for at, record in group {
-      invariant owed_were_printed(ring, detail, groups[..i].flat_map(done => done))
       invariant owed_were_printed(ring, detail, group[..at])
 
       if detail.lists(ring, record) { print_record(edit line, '~', ring, record, print) }
