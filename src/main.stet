@@ -25,7 +25,7 @@ data Threads {
   last: RecordCount = 3,  // show each thread's last N records
   thread: List<u16>,  // show only these threads
   ring: cli.AnyText?,  // show only the rings with this name, and those with a damaged header
-  text: cli.AnyText?,  // pick the N among those with TEXT or not committed, and add the very last
+  text: cli.AnyText?,  // show the last N that contain TEXT or aren't committed, and the very last
 }
 
 data Generate {
