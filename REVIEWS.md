@@ -63,3 +63,74 @@ too large, a ring inside 16 others, and a tie in a new session's first write.
 - Four slips at once in a copy of src/report.stet, whose claims were all still proved: ignoring
   `--match` for leftovers, giving the blocks another text, not making one thread's lines, and making
   the last-record warning blank. README.md has to call those parts only tested.
+
+## 2027-01-08, at 6b80abb (a second look at the same code)
+One new bug, in a rare case. The bug above is still there.
+
+### Bug: a very old page becomes the timeline, against two correct pointers
+It takes a stale page of the current session that's between 2^31 and 2^32 records old. That's 36 to
+72 minutes at a million records a second. This `stale.py` makes a 16 KiB ring with correct pointers,
+whose current lap starts at the given record. 4 KiB in its middle are from the session's first lap.
+
+    import struct, sys
+    def crc(data, c=0xffffffff):
+        for byte in data:
+            c ^= byte
+            for _ in range(8): c = c >> 1 ^ 0x82f63b78 * (c & 1)
+        return c ^ 0xffffffff
+    u32 = lambda *ns: struct.pack(f"<{len(ns)}I", *ns)
+    def record(n):  # Record #n, written n microseconds in. A lap holds 512.
+        fields = struct.pack("<HHIIQ", 32, 1, 10, n % 2**32, n | n // 512 % 256 << 56)
+        start = u32(crc(u32(7, n % 512 * 32) + fields)) + fields + b"tick"
+        return start + u32(crc(start) | 1)
+    header = b"TRCRING1" + u32(7, 16384) + b"net".ljust(16, b"\0")
+    area = b"".join(record(i if 256 <= i < 384 else int(sys.argv[1]) + i) for i in range(512))
+    sys.stdout.buffer.write(header + u32(crc(header), 0, 0) + area)
+
+Run `python3 stale.py 2560000000 | ./ringread scan -s -`.
+
+- **The right answer** has a timeline of 384 records from #2560000000, with one gap. The tail points
+  to the first of them, and the head to the end of the last. Rule 9 of NOTES.md says that a start
+  that both pointers support is always a timeline. With 2048000000, the program does show it.
+- **The program said** `start: #256 of session 0000000a, supported by the records alone`. The stale
+  page is the only timeline, and all 384 current records are `leftovers ... not in the current lap`.
+  There's no `AMBIGUOUS` or `disputed`. Both pointers are `unconfirmed`, and the exit code is 1. A
+  ring that isn't exactly full fails too, and `threads` shows only the stale records. README.md
+  gives 2^31 as a limit of the proof for undamaged rings, but not of rule 9.
+- **At exactly 2^32 it breaks rule 5,** though that takes a great coincidence. With 4294967296, the
+  128 stale records are mixed in among the current ones, and the exit code is 0.
+
+### For the owner to decide
+1. **One stale page can pass off an earlier session with exit code 0.** In a 16 KiB ring, the first
+   4 KiB, with the header, were copied after a session's 10 records. The rest was copied after a
+   restart and 400 more. The old 10 were the timeline, with all three votes, and the 283 newer ones
+   that survived were leftovers. No line had a `?`, even in `threads`. Stale pointers and one flipped
+   bit in a new session's first record can do the same. README.md says that an earlier session can
+   win undisputed, but not that the report can be wholly clean.
+2. **A size that's too large turns current records into leftovers.** One flipped bit made an 8 KiB
+   ring 72 KiB. Its timeline fell from 204 records to the 10 after the wrap, and the rest were `not
+   in the current lap`. A thread that had 189 of them got no block. The header's warning is printed,
+   but README.md only says that such a size breaks the record that wraps.
+3. **A dump that holds the tracer's own `TRCRING1` constant never exits with 0.** That text beside an
+   undamaged ring is listed as a header that's `damaged or cut off`, as NOTES.md says it will be.
+4. **Correct pointers are called `wrong` in rings that aren't full, too.** In an 8 KiB ring that was
+   frozen under the lock and had lost its newest record, both were, and no line said `lost`. It's
+   worth trying when the first review's bug is fixed.
+5. **A restart that reuses its session number loses to the old records.** The 10 new ones were
+   leftovers, though both pointers fitted them, and the exit code was 1. LAYOUT.md makes the number
+   random, so this matters only if a writer's generator has a fixed seed.
+
+### What was tried
+- 150,000 rings from a separate writer, with up to five sessions and up to three faults at once: a
+  copy made during writing, a freeze under the lock, wrong, zeroed or stale pointers, a wipe, a
+  flipped bit or a cut. No record was hidden, made up or wrongly called committed.
+- A writer in C with three real threads. In 20,000 dumps of it while stopped, the timeline had
+  exactly the committed records, plus any that the tail had just passed in step 1. In 20,000 copies
+  made while it ran, no committed message was wrong and no timeline mixed laps.
+- Stale pages from one lap to over 2^32 records old.
+- Signals, pipes and FIFOs that stall for 330 s, nonblocking input and output, a read error partway,
+  and odd file names. A dump was truncated, replaced, deleted and appended to during a scan. The
+  truncation and the read error gave exit code 2, and kept the rings already printed.
+- 1 GiB dumps of 16,384 rings, of overlapping large rings and of damaged headers, a million empty
+  rings, and 16 of the largest rings piled up. The worst took 11 s and 260 MB. All twelve kinds of
+  practice ring at 256 MiB, in one 3 GiB dump, had the starts in their key.
