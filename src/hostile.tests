@@ -52,6 +52,39 @@ fn bytes_of(record: Record) -> Set<Int> {
   Set.of(List.filled_by(Int(record.length).round_up(4), at => (record.offset + at) % 256))
 }
 
+fn is_overlapped(record: Record, all: [Record]) -> Bool {
+  all.any(other => other.session != record.session and bytes_of(other).has_any(bytes_of(record)))
+}
+
+fn expect_shown_or_disputed_once(ring: Ring, session: u32) {
+  lines = report_lines(ring).filter(line => line.contains("session {session.hex(8)}"))
+  is_shown = lines.any(line => line.starts_with("  start: "))
+  expect lines.count(line => line.starts_with("? disputed: ")) == if is_shown { 0 } else { 1 }
+}
+
+test "a session that isn't followed and has a record to itself is shown or disputed" (
+  forgeries: [Forgery; 8],
+) {
+  var writer = empty_ring()
+  for forgery in forgeries {
+    forge(edit writer, forgery)  // This leaves both pointers at the forgery.
+    all = writer.ring().survey()
+    for _, own in all.group_by(record => record.session) {
+      newest = own.max_by(record => i32.wrap(record.sequence)) else panic("a group has a record")
+      is_followed = all.any(other => {
+        other.session != newest.session
+          and other.sequence == 0
+          and other.offset == (newest.offset + newest.size()) % 256
+      })
+
+      has_one_newest = own.count(record => record.sequence == newest.sequence) == 1
+      if has_one_newest and not is_followed and not own.all(record => is_overlapped(record, all)) {
+        expect_shown_or_disputed_once(writer.ring(), newest.session)
+      }
+    }
+  }
+}
+
 test "if each record of a timeline overlaps another session, every session is shown or disputed" (
   forgeries: [Forgery; 8],
   head: u8,
@@ -63,18 +96,10 @@ test "if each record of a timeline overlaps another session, every session is sh
     (writer.header.head, writer.header.tail) = (head / 4 * 4, tail / 4 * 4)
     found = recovery.recover(writer.ring())
     if found.readings.any(reading => reading.votes.tail and reading.votes.head) { continue }
-    overlapped = found.records.filter(record => found.records.any(other => {
-      other.session != record.session and bytes_of(other).has_any(bytes_of(record))
-    }))
-
+    overlapped = found.records.filter(record => is_overlapped(record, found.records))
     timelines = found.readings.map(reading => found.timeline(reading))
     if not timelines.any(timeline => timeline.all(record => overlapped.has(record))) { continue }
-    lines = report_lines(writer.ring())
-    for record in found.records {
-      is_shown = timelines.any(timeline => timeline[0].session == record.session)
-      expect lines.count(line => line.starts_with("? disputed: session {record.session.hex(8)}"))
-        == if is_shown { 0 } else { 1 }
-    }
+    for record in found.records { expect_shown_or_disputed_once(writer.ring(), record.session) }
   }
 }
 

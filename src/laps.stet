@@ -100,6 +100,22 @@ pub spec fn is_last_lap(found: [Record], lap: Lap, capacity: Int) -> Bool {
     and every i in lap.from + 1..lap.to { has_room(found[i - 1], found[i], capacity) }
 }
 
+// Whether the record before `to` is the last of its session.
+pub spec fn ends_session(found: [Record], to: Int) -> Bool {
+  0 < to <= found.size and (to == found.size or found[to].session != found[to - 1].session)
+}
+
+// Whether the records are grouped by session, and these are the last laps of all the sessions.
+pub spec fn are_last_laps(found: [Record], last_laps: [Lap], capacity: Int) -> Bool {
+  marks.all_fit(found, capacity)
+    and is_grouped(found)
+    and are_in_order(last_laps, found.size)
+    and (every lap in last_laps { is_last_lap(found, lap, capacity) })
+    and every record in found {
+      any lap in last_laps { found[lap.from].session == record.session }
+    }
+}
+
 // Whether the ring could hold the records that are missing between these two.
 pub spec fn has_room(older: Record, newer: Record, capacity: Int) -> Bool {
   28 * Int(newer.sequence -% older.sequence -% 1) < capacity

@@ -121,6 +121,23 @@ pub spec fn overlaps_another_session(record: Record, found: [Record], capacity: 
   }
 }
 
+// Whether another session's #0 begins exactly where the record ends.
+pub spec fn is_followed(record: Record, found: [Record], capacity: Int) -> Bool {
+  any other in found {
+    other.session != record.session
+      and other.sequence == 0
+      and other.offset == end_of(record, capacity)
+  }
+}
+
+// Whether nothing shows that the session of this newest record was replaced: no other follows it,
+// and one of its records shares no byte with another session's.
+pub spec fn may_be_current(newest: Record, found: [Record], capacity: Int) -> Bool {
+  not is_followed(newest, found, capacity) and any record in found {
+    record.session == newest.session and not overlaps_another_session(record, found, capacity)
+  }
+}
+
 // Whether these are the ring's records, each once. Any other begin mark lies inside one of them.
 pub spec fn is_survey(ring: Ring, found: [Record]) -> Bool {
   are_in(ring, found)

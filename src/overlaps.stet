@@ -13,6 +13,26 @@ pub spec fn is_overlapped(offset: Int, found: [Record], capacity: Int) -> Bool {
   }
 }
 
+pub spec fn are_exactly(offsets: BitSet, found: [Record], capacity: Int) -> Bool {
+  every record in found {
+    offsets.has(record.offset) == marks.overlaps_another_session(record, found, capacity)
+  }
+}
+
+// The offsets that were found in a survey still hold once it's been rearranged.
+pub proof fn order_is_ignored(offsets: BitSet, surveyed: [Record], found: [Record], capacity: Int) {
+  require is_permutation(found, surveyed), found.all_distinct(record => record.offset)
+  require every at: Int { offsets.has(at) == is_overlapped(at, surveyed, capacity) }
+  claim are_exactly(offsets, found, capacity)
+
+  prove every record in found { surveyed.has(record) }
+  prove every record in surveyed { found.has(record) }
+  prove every record in found {
+    marks.overlaps_another_session(record, found, capacity)
+      == marks.overlaps_another_session(record, surveyed, capacity)
+  }
+}
+
 // Returns the offsets of those records.
 pub fn between_sessions(surveyed: [Record], capacity: Capacity) -> BitSet {
   proved require marks.all_fit(surveyed, capacity)

@@ -75,10 +75,17 @@ pub fn recover(ring: Ring) -> Recovery {
 
   // If a timeline may be an old session that shows through, and none has both pointers, each
   // session is either a timeline or a rival.
-  claim if result.may_show_through(ring.header.capacity) {
+  claim if has_one_showing_through(result.records, result.readings, ring.header.capacity) {
     every record in result.records {
-      result.rivals.has(record.session)
-        != any reading in result.readings { result.records[reading.from].session == record.session }
+      is_shown_or_disputed(record.session, result.records, result.readings, result.rivals)
+    }
+  }
+
+  // Whatever the votes, so is a session that nothing shows to have been replaced.
+  claim every at, newest in result.records {
+    if laps.ends_session(result.records, at + 1)
+        and marks.may_be_current(newest, result.records, ring.header.capacity) {
+      is_shown_or_disputed(newest.session, result.records, result.readings, result.rivals)
     }
   }
 
@@ -98,23 +105,8 @@ pub fn recover(ring: Ring) -> Recovery {
   }
 
   prove every reading in readings { is_candidate(ring.header, found, last_laps, reading) }
-  prove every record in found {
-    if marks.overlaps_another_session(record, found, ring.header.capacity) {
-      overlapped.has(record.offset)
-    }
-  } by {
-    prove ring.survey().has(record)
-    prove every other in found { ring.survey().has(other) }
-    prove marks.overlaps_another_session(record, ring.survey(), ring.header.capacity)
-    prove overlaps.is_overlapped(record.offset, ring.survey(), ring.header.capacity)
-  }
-
-  rivals = if may_show_through(found, readings, overlapped) {
-    sessions_of(found, all).difference(sessions_of(found, readings))
-  } else {
-    rivals_of(found, all, readings, frozen.discarded_laps(ring.header, found, last_laps))
-  }
-
+  proof overlaps.order_is_ignored(overlapped, ring.survey(), found, ring.header.capacity)
+  rivals = disputed_sessions(ring.header, found, last_laps, all, readings, overlapped)
   Recovery { records: found, readings, rivals }
 }
 
@@ -166,6 +158,41 @@ fn choose(header: Header, ordered: [Record], last_laps: [Lap], all: [Reading]) -
   all.filter(reading => {
     reading.votes.count() == most_votes or discarded.any(lap => lap.from == reading.from)
   })
+}
+
+// The sessions that have no reading but may be the current one, in the order of their records.
+fn disputed_sessions(
+  header: Header,
+  ordered: [Record],
+  last_laps: [Lap],
+  all: [Reading],
+  chosen: [Reading],
+  overlapped: BitSet,
+) -> Set<u32> {
+  proved require are_in_order(all, ordered.size), are_in_order(chosen, ordered.size)
+  proved require laps.are_last_laps(ordered, last_laps, header.capacity)
+  proved require are_candidates(header, ordered, last_laps, all)
+  proved require chosen.is_empty() == ordered.is_empty()
+  proved require overlaps.are_exactly(overlapped, ordered, header.capacity)
+  claim if has_one_showing_through(ordered, chosen, header.capacity) {
+    every record in ordered {
+      is_shown_or_disputed(record.session, ordered, chosen, result)
+    }
+  }
+
+  claim every at, newest in ordered {
+    if laps.ends_session(ordered, at + 1)
+        and marks.may_be_current(newest, ordered, header.capacity) {
+      is_shown_or_disputed(newest.session, ordered, chosen, result)
+    }
+  }
+
+  if may_show_through(ordered, chosen, overlapped) {
+    return sessions_of(ordered, all).difference(sessions_of(ordered, chosen))
+  }
+
+  discarded = frozen.discarded_laps(header, ordered, last_laps)
+  rivals_of(ordered, all, chosen, discarded)
 }
 
 // Whether a timeline may be only what a later session has left of an old one.
@@ -222,11 +249,21 @@ pub spec fn Recovery.is_of(self, ring: Ring) -> Bool {
   }
 }
 
-pub spec fn Recovery.may_show_through(self, capacity: Int) -> Bool {
-  (every reading in @readings { not (reading.votes.tail and reading.votes.head) })
-    and any reading in @readings {
-      every record in @records[reading.from..reading.to] {
-        marks.overlaps_another_session(record, @records, capacity)
+// Whether the session has a timeline or is a rival, and not both.
+pub spec fn is_shown_or_disputed(
+  session: u32,
+  ordered: [Record],
+  readings: [Reading],
+  rivals: Set<u32>,
+) -> Bool {
+  rivals.has(session) != any reading in readings { ordered[reading.from].session == session }
+}
+
+pub spec fn has_one_showing_through(ordered: [Record], readings: [Reading], capacity: Int) -> Bool {
+  (every reading in readings { not (reading.votes.tail and reading.votes.head) })
+    and any reading in readings {
+      every record in ordered[reading.from..reading.to] {
+        marks.overlaps_another_session(record, ordered, capacity)
       }
     }
 }
