@@ -25,6 +25,9 @@
 11. `threads` hides no doubt. A doubtful ring that's shown without `--thread` has a `?` line, and
     rules 2, 3, 8 and 9 hold for it as they do for `scan`.
 12. `scan --match` shows every matching record, even where the text runs across the wrap.
+13. A session is always a timeline or `disputed`, once, if no other session's #0 begins exactly where
+    its newest record ends, and one of its records shares no byte with another session's. Records in
+    every state count. This holds against three votes too, and changes no timeline.
 
 ## Other rules
 - The layout stays as it is, since the dumps come from writers that we can't change.
@@ -50,6 +53,7 @@
 - Every session with no timeline is `disputed`, once, if no timeline has both pointers' support and
   every record of some timeline shares a byte with a record of another session. A record's bytes run
   from its begin mark through the place of its commit mark, across the wrap too, whatever its state.
+- `disputed` lines are in the same order as their sessions' leftovers.
 - Leftovers alone don't make a ring doubtful, since an undamaged ring has them after a restart.
 - A whole header that fails its checksum is read as it stands, if its capacity is legal and a record
   with its id begins in the first 4,096 bytes of its data area. That record may be in any state, but

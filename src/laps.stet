@@ -116,6 +116,43 @@ pub spec fn are_last_laps(found: [Record], last_laps: [Lap], capacity: Int) -> B
     }
 }
 
+// A session's records all lie between the end of the lap before and the end of its own.
+pub proof fn session_lies_between(found: [Record], last_laps: [Lap], i: Size, capacity: Int) {
+  require are_last_laps(found, last_laps, capacity), i < last_laps.size
+  claim every at, record in found {
+    if record.session == found[last_laps[i].to - 1].session {
+      at < last_laps[i].to and (i == 0 or last_laps[i - 1].to <= at)
+    }
+  }
+
+  prove ends_session(found, last_laps[i].to)
+  prove if i > 0 { ends_session(found, last_laps[i - 1].to) }
+  prove if i > 0 {
+    group_of(found[last_laps[i - 1].to - 1]) < group_of(found[last_laps[i - 1].to])
+  }
+}
+
+pub proof fn each_session_has_a_lap(found: [Record], last_laps: [Lap], capacity: Int) {
+  require are_last_laps(found, last_laps, capacity)
+  claim every at in 0..found.size {
+    if ends_session(found, at + 1) {
+      any lap in last_laps {
+        lap.to == at + 1 and found[lap.from].session == found[at].session
+      }
+    }
+  }
+
+  prove every lap in last_laps {
+    ends_session(found, lap.to) and found[lap.from].session == found[lap.to - 1].session
+  }
+
+  prove every to in 1..found.size {
+    if ends_session(found, to) {
+      every later in to..found.size { group_of(found[to - 1]) < group_of(found[later]) }
+    }
+  }
+}
+
 // Whether the ring could hold the records that are missing between these two.
 pub spec fn has_room(older: Record, newer: Record, capacity: Int) -> Bool {
   28 * Int(newer.sequence -% older.sequence -% 1) < capacity
@@ -269,9 +306,20 @@ fn last_lap(ordered: [Record], from: Size, to: Size, capacity: Capacity) -> Lap 
 pub fn are_followed(ordered: [Record], last_laps: [Lap], capacity: Capacity) -> List<Bool> {
   proved require are_in_order(last_laps, ordered.size)
   claim result.size == last_laps.size
+  claim every i, lap in last_laps {
+    if result[i] and marks.all_fit(ordered, capacity) {
+      marks.is_followed(ordered[lap.to - 1], ordered, capacity)
+    }
+  }
 
   var first_records = Map<Int, u32>()
   for record in ordered {
+    invariant every offset, session in first_records {
+      any first in ordered {
+        first.sequence == 0 and first.offset == offset and first.session == session
+      }
+    }
+
     if record.sequence == 0 { first_records[record.offset] = record.session }
   }
 

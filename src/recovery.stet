@@ -187,12 +187,52 @@ fn disputed_sessions(
     }
   }
 
+  proof laps.each_session_has_a_lap(ordered, last_laps, header.capacity)
   if may_show_through(ordered, chosen, overlapped) {
     return sessions_of(ordered, all).difference(sessions_of(ordered, chosen))
   }
 
   discarded = frozen.discarded_laps(header, ordered, last_laps)
-  rivals_of(ordered, all, chosen, discarded)
+  unreplaced = unreplaced_sessions(ordered, last_laps, overlapped, header.capacity)
+  rivals_of(ordered, all, chosen, discarded, unreplaced)
+}
+
+// The sessions that no other follows, and that have a record which overlaps no other session's.
+fn unreplaced_sessions(
+  ordered: [Record],
+  last_laps: [Lap],
+  overlapped: BitSet,
+  capacity: Capacity,
+) -> Set<u32> {
+  proved require laps.are_last_laps(ordered, last_laps, capacity)
+  proved require overlaps.are_exactly(overlapped, ordered, capacity)
+  claim every lap in last_laps {
+    if marks.may_be_current(ordered[lap.to - 1], ordered, capacity) {
+      result.has(ordered[lap.to - 1].session)
+    }
+  }
+
+  is_followed = laps.are_followed(ordered, last_laps, capacity)
+  var sessions = Set<u32>(), from = 0
+  for i, lap in last_laps {
+    invariant from == if i == 0 { 0 } else { last_laps[i - 1].to }
+    invariant every done in last_laps[..i] {
+      if marks.may_be_current(ordered[done.to - 1], ordered, capacity) {
+        sessions.has(ordered[done.to - 1].session)
+      }
+    }
+
+    // These include the records that are too old for the lap.
+    own = ordered[from..lap.to]
+    proof laps.session_lies_between(ordered, last_laps, i, capacity)
+    if not is_followed[i] and own.any(record => not overlapped.has(record.offset)) {
+      _ = sessions.add(ordered[lap.to - 1].session)
+    }
+
+    from = lap.to
+  }
+
+  sessions
 }
 
 // Whether a timeline may be only what a later session has left of an old one.
@@ -207,7 +247,14 @@ fn may_show_through(ordered: [Record], chosen: [Reading], overlapped: BitSet) ->
 
 // A session without a reading is a rival if it has as many votes as one, if the records favor it
 // and none that was chosen, or if it may just have been discarded and the vote wasn't unanimous.
-fn rivals_of(ordered: [Record], all: [Reading], chosen: [Reading], discarded: [Lap]) -> Set<u32> {
+// One that's `unreplaced` always is, since all three votes may come from before it began.
+fn rivals_of(
+  ordered: [Record],
+  all: [Reading],
+  chosen: [Reading],
+  discarded: [Lap],
+  unreplaced: Set<u32>,
+) -> Set<u32> {
   proved require are_in_order(all, ordered.size), are_in_order(chosen, ordered.size)
 
   // However the readings were chosen, no session with as many votes goes unmentioned.
@@ -215,6 +262,12 @@ fn rivals_of(ordered: [Record], all: [Reading], chosen: [Reading], discarded: [L
     if any reading in chosen { reading.votes.count() <= other.votes.count() } {
       result.has(ordered[other.from].session)
         or any reading in chosen { ordered[reading.from].session == ordered[other.from].session }
+    }
+  }
+
+  claim every other in all {
+    if not chosen.is_empty() and unreplaced.has(ordered[other.from].session) {
+      is_shown_or_disputed(ordered[other.from].session, ordered, chosen, result)
     }
   }
 
@@ -228,6 +281,7 @@ fn rivals_of(ordered: [Record], all: [Reading], chosen: [Reading], discarded: [L
     other.votes.count() >= weakest.votes.count()
       or (are_records_overruled and (other.votes.records or favored.is_empty()))
       or (weakest.votes.count() < 3 and discarded.any(lap => lap.from == other.from))
+      or unreplaced.has(ordered[other.from].session)
   })
 
   sessions_of(ordered, rivals).difference(shown)
