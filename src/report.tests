@@ -405,3 +405,37 @@ test "a long gap is counted in plain digits, across the wrap of the sequence num
   expect report_on(writer.ring(), by_thread)
     .contains("\n?   1234 lost records may be this thread's\n")
 }
+
+test "a page that's old enough to seem newer doesn't hide the start that both pointers support" {
+  var early = net_ring(), writer = net_ring()
+  (early.next_sequence, early.header.head) = (0x7000_0003, 96)
+  write_events(edit early, [(1, 1_879_050_623, "old!"), (1, 1_879_052_314, "old!")])
+  (writer.next_sequence, writer.lap) = (256, 32)
+  for micros in [1150, 2054, 2572, 3000, 4000, 4430, 4932, 5485] {
+    write_message(edit writer, (1 << 32) + micros, "tick")
+  }
+
+  writer.store(96, early.area[96..160])
+  expect report_on(writer.ring()) == """
+    ? AMBIGUOUS: the evidence supports 2 starting points equally. Each is shown.
+    ? reading 1 of 2
+      start: #256 of session 0000000a, supported by the tail and the head
+      tail 0x00000000: confirmed
+      head 0x00000000: confirmed
+      timeline: 6 committed
+        0x00000000  #256  4294.968446s  thread 1  "tick"
+        0x00000020  #257  4294.969350s  thread 1  "tick"
+        0x00000040  #258  4294.969868s  thread 1  "tick"
+    ?   gap of 64 bytes: #259 to #260 are lost
+        0x000000a0  #261  4294.971726s  thread 1  "tick"
+        0x000000c0  #262  4294.972228s  thread 1  "tick"
+        0x000000e0  #263  4294.972781s  thread 1  "tick"
+    ? reading 2 of 2
+      start: #1879048195 of session 0000000a, supported by the records alone
+    ? tail 0x00000000: unconfirmed: it is wrong, or records at that end of the timeline are lost
+    ? head 0x00000000: unconfirmed: it is wrong, or records at that end of the timeline are lost
+      timeline: 2 committed
+        0x00000060  #1879048195  1879.050623s  thread 1  "old!"
+        0x00000080  #1879048196  1879.052314s  thread 1  "old!"
+    """
+}
