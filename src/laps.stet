@@ -100,6 +100,12 @@ pub spec fn is_last_lap(found: [Record], lap: Lap, capacity: Int) -> Bool {
     and every i in lap.from + 1..lap.to { has_room(found[i - 1], found[i], capacity) }
 }
 
+// Whether the records `from..to` are of one lap, and each gap is the size of what it may have lost.
+pub spec fn is_lap(found: [Record], from: Int, to: Int, capacity: Int) -> Bool {
+  marks.is_one_lap(found, from, to, capacity)
+    and every i in from + 1..to { marks.is_gap_possible(found[i - 1], found[i], capacity) }
+}
+
 // Whether the record before `to` is the last of its session.
 pub spec fn ends_session(found: [Record], to: Int) -> Bool {
   0 < to <= found.size and (to == found.size or found[to].session != found[to - 1].session)

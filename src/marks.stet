@@ -96,6 +96,14 @@ pub spec fn is_one_lap(found: [Record], from: Int, to: Int, capacity: Int) -> Bo
     }
 }
 
+// Whether the records that are missing between these two could have filled just the bytes between.
+pub spec fn is_gap_possible(older: Record, newer: Record, capacity: Int) -> Bool {
+  missing = Int(newer.sequence -% older.sequence -% 1)
+  end = end_of(older, capacity)
+  bytes = newer.offset - end + if newer.offset < end { capacity } else { 0 }
+  28 * missing <= bytes <= min(1024, capacity / 16 * 4) * missing
+}
+
 // Where the bytes end that a record's marks vouch for. No other record is looked for in them.
 pub spec fn vouched_end(record: Record) -> Int {
   record.offset + if record.state is :committed { padded(record.length) } else { 24 }

@@ -456,6 +456,46 @@ fn damage(edit writer: Writer, load: Workload, harm: Harm) {
   }
 }
 
+// A stretch of the ring as the same session had it `age` * 65,536 records earlier. So it's never
+// very near a multiple of 2^32 records old, which rule 9 excepts. Places are in 256ths of the ring.
+data Page { age: u16, lap: u8, at: u8, size: u8 } where age > 0
+
+fn put_back(edit writer: Writer, page: Page, edit rng: Rng, sizes: Sizes) {
+  capacity = writer.area.size
+  var early = Writer(writer.header, writer.session)
+  (early.next_sequence, early.lap) = (0 -% (u32(page.age) << 16), page.lap)
+  for _ in 0..capacity / 28 { early.write(random_event(edit rng, sizes, early)) }
+  at = capacity * page.at / 256
+  writer.store(at, early.area[at..].first_items(capacity * page.size / 512))
+}
+
+test "however old a stale page is, what's left between two correct pointers is a timeline" (
+  load: Workload,
+  pages: [Page; 3],
+  is_reserving: Bool,
+) {
+  history = run(load)
+  var writer = copy history.writer, held = history.held(), rng = random.new(load.seed)
+  if is_reserving {
+    _ = writer.reserve(random_event(edit rng, load.sizes, writer))
+    held = held.last_items(writer.held.size - 1)
+  }
+
+  for page in pages {
+    put_back(edit writer, page, edit rng, load.sizes)
+    left = held.filter(entry => entry.is_in(writer))
+    if left.is_empty() or left.first() != held.first() or left.last() != held.last() { return }
+    found = recover(writer.ring())
+    own = found.readings.first_where(
+      reading => found.records[reading.from].session == writer.session
+    )
+    expect own is some(reading)
+      and is_timeline_of(found.timeline(reading), left)
+      and reading.votes.tail
+      and reading.votes.head
+  }
+}
+
 test "after any damage, what's called committed was, and a timeline is one lap in order" (
   load: Workload,
   harms: [Harm; 3],

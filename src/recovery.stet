@@ -52,6 +52,30 @@ pub spec fn is_in_a_reading(readings: [Reading], index: Int) -> Bool {
   any reading in readings { reading.from <= index < reading.to }
 }
 
+// Whether the pointers are as a writer would have left them while it held the records `from..to`,
+// and perhaps a reservation. The records on either side of them don't belong in that lap.
+pub spec fn is_between_pointers(header: Header, ordered: [Record], from: Int, to: Int) -> Bool {
+  capacity = header.capacity
+  if not laps.is_lap(ordered, from, to, capacity) { return false }
+  newest = ordered[to - 1]
+  end = marks.end_of(newest, capacity)
+  reserved = Int(header.head) - end + if header.head < end { capacity } else { 0 }
+  header.tail == ordered[from].offset
+    and header.head < capacity
+    and header.head % 4 == 0
+    and (reserved == 0 or 28 <= reserved <= min(1024, capacity / 16 * 4))
+    and marks.depth(ordered[from], newest, capacity) + reserved <= capacity
+    and not laps.is_lap(ordered, from, to + 1, capacity)
+    and not (laps.is_lap(ordered, from - 1, to, capacity)
+      and marks.depth(ordered[from - 1], newest, capacity) + reserved <= capacity)
+}
+
+pub spec fn has_both_votes(readings: [Reading], from: Int, to: Int) -> Bool {
+  any reading in readings {
+    reading.from == from and reading.to == to and reading.votes.tail and reading.votes.head
+  }
+}
+
 pub fn recover(ring: Ring) -> Recovery {
   claim never panics
   claim terminates
@@ -70,6 +94,15 @@ pub fn recover(ring: Ring) -> Recovery {
     if account.describes(ring) {
       result.readings.size == 1
         and result.records[result.readings[0].from..result.readings[0].to] == account.held
+    }
+  }
+
+  // A lap that lies between the pointers is a timeline, whatever comes before or after it.
+  claim every from in 0..result.records.size {
+    every to in from + 1..=result.records.size {
+      if is_between_pointers(ring.header, result.records, from, to) {
+        has_both_votes(result.readings, from, to)
+      }
     }
   }
 
