@@ -11,14 +11,16 @@
 2. An unfinished or altered record is never presented as complete.
 3. If the evidence supports two starting points equally, the report shows both and says so.
 4. Wrong pointers never hide an intact record: every one is in `scan`'s full report on its ring.
-5. A record from an older lap is never mixed in among the current ones.
+5. A record from an older lap is never mixed in among the current ones. The exception is a page
+   that's very nearly a multiple of 2^32 records old, or a restart that reuses its session number.
 6. No dump, however large, crashes or hangs the command, even if it's full of damaged headers or has
    65,536 threads in the largest ring, and it's read only once.
 7. Making a practice dump never destroys a real one.
 8. A ring that's read despite a damaged header always says so. If only its name or checksum is
    damaged, it yields just the records that it would have yielded anyway.
-9. A start that both pointers support is always shown as a timeline. If another start wins, the
-   report says `AMBIGUOUS` and shows each, even if the ring may be undamaged.
+9. A start that both pointers support is always shown as a timeline, whether other records seem
+   older or newer. If another start wins, the report says `AMBIGUOUS` and shows each, even if the
+   ring may be undamaged. Rule 5's exception can hide such a start.
 10. A record is never passed off as a thread's last. Each block of `threads` shows its thread's last
     record in the timeline. It ends with a warning exactly if a gap lies after that record, or the
     reading's head isn't `confirmed`, or the ring is `disputed` or `AMBIGUOUS`.
@@ -39,6 +41,12 @@
   session for a reservation.
 - So an undamaged ring may be `disputed`, with exit code 1. A false alarm costs less than an old
   session passed off as current.
+- A lap that isn't its session's last is a timeline only if both pointers support it. It runs from
+  the tail's record through every newer one that can be in one lap with that, and the head has to be
+  at its end, or past a reservation there.
+- Such a timeline is supported by `the tail and the head`, and comes before its session's other
+  readings, with which it may share records. It takes no part in the vote, so every winner stays,
+  but it counts as a timeline in the rules for `disputed`.
 - Intact records that the tail has passed stay in the timeline, unless the head confirms that they
   were given up for a reservation. Then they're leftovers. If the head can't say, it's a tie.
 - Until a new session has a record, the timeline is what's left of the last session. A record that

@@ -91,7 +91,7 @@ pub spec fn is_next(older: Record, newer: Record, capacity: Int) -> Bool {
 // Whether a lap ends with its session's last record, and goes back past every record that was
 // written directly before one of its own, as long as the ring has room.
 pub spec fn is_last_lap(found: [Record], lap: Lap, capacity: Int) -> Bool {
-  marks.is_one_lap(found, lap.from, lap.to, capacity)
+  is_lap(found, lap.from, lap.to, capacity)
     and lap.size == marks.depth(found[lap.from], found[lap.to - 1], capacity)
     and (lap.to == found.size or found[lap.to].session != found[lap.from].session)
     and (lap.from == 0
@@ -278,7 +278,7 @@ fn last_lap(ordered: [Record], from: Size, to: Size, capacity: Capacity) -> Lap 
   proved require marks.all_fit(ordered, capacity)
   proved require every i in from..to { ordered[i].session == ordered[from].session }
   claim from <= result.from and result.to == to
-  claim marks.is_one_lap(ordered, result.from, to, capacity)
+  claim is_lap(ordered, result.from, to, capacity)
   claim result.size == marks.depth(ordered[result.from], ordered[to - 1], capacity)
   claim every i in result.from + 1..to { has_room(ordered[i - 1], ordered[i], capacity) }
   claim result.from == from
@@ -294,7 +294,7 @@ fn last_lap(ordered: [Record], from: Size, to: Size, capacity: Capacity) -> Lap 
 
   var oldest = to - 1, size = ordered[oldest].size()
   while oldest > from {
-    invariant from <= oldest < to and marks.is_one_lap(ordered, oldest, to, capacity)
+    invariant from <= oldest < to and is_lap(ordered, oldest, to, capacity)
     invariant size == marks.depth(ordered[oldest], ordered[to - 1], capacity)
 
     older = ordered[oldest - 1]
@@ -306,6 +306,101 @@ fn last_lap(ordered: [Record], from: Size, to: Size, capacity: Capacity) -> Lap 
   }
 
   Lap { from: oldest, to, size }
+}
+
+// Walks on from a record as `last_lap` walks back, and returns where the lap that it begins ends.
+pub fn end_of_lap(ordered: [Record], from: Size, capacity: Capacity) -> Size {
+  proved require from < ordered.size and marks.all_fit(ordered, capacity)
+  claim from < result <= ordered.size
+  claim every to in from + 1..=ordered.size {
+    is_lap(ordered, from, to, capacity) == (to <= result)
+  }
+
+  var to = from + 1, size = ordered[from].size()
+  while to < ordered.size {
+    invariant from < to <= ordered.size and is_lap(ordered, from, to, capacity)
+    invariant size == marks.depth(ordered[from], ordered[to - 1], capacity)
+
+    proof when_a_lap_grows(ordered, from, to, capacity)
+    (older, newer) = (ordered[to - 1], ordered[to])
+    if newer.session != older.session { break }
+    gap = gap_between(older, newer, capacity)
+    if not gap.is_possible(capacity) or not is_within_a_lap(older, newer) { break }
+    if size + gap.bytes + newer.size() > capacity { break }
+    prove marks.is_gap_possible(older, newer, capacity) and marks.is_in_lap_of(older, newer)
+    prove marks.depth(older, newer, capacity) == older.size() + gap.bytes + newer.size()
+    prove is_lap(ordered, from, to + 1, capacity)
+    size += gap.bytes + newer.size()
+    to += 1
+  }
+
+  proof has_one_end(ordered, from, to, capacity)
+  to
+}
+
+proof fn when_a_lap_grows(found: [Record], from: Size, to: Size, capacity: Capacity) {
+  require marks.all_fit(found, capacity), is_lap(found, from, to, capacity), to < found.size
+  claim is_lap(found, from, to + 1, capacity)
+    == (found[to].session == found[to - 1].session
+      and marks.is_gap_possible(found[to - 1], found[to], capacity)
+      and marks.is_in_lap_of(found[to - 1], found[to])
+      and marks.depth(found[from], found[to - 1], capacity)
+          + marks.depth(found[to - 1], found[to], capacity)
+          - marks.padded(found[to - 1].length)
+        <= capacity
+      and marks.depth(found[to - 1], found[to], capacity)
+        >= marks.padded(found[to - 1].length) + marks.padded(found[to].length))
+
+  depths_fall(found, from, to, capacity)
+  if is_lap(found, from, to + 1, capacity) { depths_fall(found, from, to + 1, capacity) }
+}
+
+proof fn depths_fall(found: [Record], from: Size, to: Size, capacity: Capacity) {
+  require marks.all_fit(found, capacity), marks.is_one_lap(found, from, to, capacity)
+  claim every i in from..to {
+    every j in i + 1..to {
+      marks.depth(found[i], found[to - 1], capacity) - marks.padded(found[i].length)
+        >= marks.depth(found[j], found[to - 1], capacity)
+    }
+  }
+}
+
+// A lap that can't take the next record can't take any later ones.
+proof fn has_one_end(found: [Record], from: Size, to: Size, capacity: Capacity) {
+  require marks.all_fit(found, capacity), is_lap(found, from, to, capacity)
+  require not is_lap(found, from, to + 1, capacity)
+  claim every end in from + 1..=found.size { is_lap(found, from, end, capacity) == (end <= to) }
+
+  part_is_a_lap(found, from, to, capacity)
+  prove every end in to + 1..=found.size {
+    if is_lap(found, from, end, capacity) { is_lap(found, from, to + 1, capacity) }
+  } by {
+    part_is_a_lap(found, from, end, capacity)
+  }
+}
+
+// No lap runs past the end of a last lap, and one that begins inside it runs just that far.
+pub proof fn ends_with_its_session(found: [Record], lap: Lap, from: Size, capacity: Capacity) {
+  require marks.all_fit(found, capacity), is_last_lap(found, lap, capacity), from < lap.to
+  claim every to in from + 1..=found.size {
+    if is_lap(found, from, to, capacity) {
+      to <= lap.to and (from < lap.from or to == lap.to or is_lap(found, from, to + 1, capacity))
+    }
+  }
+
+  prove ends_session(found, lap.to)
+
+  part_is_a_lap(found, lap.from, lap.to, capacity)
+}
+
+// Any stretch of a lap is a lap too.
+pub proof fn part_is_a_lap(found: [Record], from: Size, to: Size, capacity: Capacity) {
+  require marks.all_fit(found, capacity), is_lap(found, from, to, capacity)
+  claim every first in from..to {
+    every end in first + 1..=to { is_lap(found, first, end, capacity) }
+  }
+
+  depths_fall(found, from, to, capacity)
 }
 
 // For each lap, whether another session's first record lies just where it ends.

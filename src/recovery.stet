@@ -37,7 +37,7 @@ pub type Recovery {
   claim are_in_order(@readings, @records.size)
   claim @readings.is_empty() == @records.is_empty()
 
-// Readings are in the order of their starts, and only overlap if they're of one lap.
+// Readings are in the order of their starts, and none ends before an earlier one. They may overlap.
 pub spec fn are_in_order(readings: [Reading], size: Int) -> Bool {
   (every reading in readings { reading.to <= size }) and every i in 0..readings.size {
     every j in 0..i { comes_before(readings[j], readings[i]) }
@@ -45,7 +45,7 @@ pub spec fn are_in_order(readings: [Reading], size: Int) -> Bool {
 }
 
 pub spec fn comes_before(first: Reading, second: Reading) -> Bool {
-  first.to <= second.from or (first.to == second.to and first.from < second.from)
+  first.from < second.from and first.to <= second.to
 }
 
 pub spec fn is_in_a_reading(readings: [Reading], index: Int) -> Bool {
@@ -126,7 +126,8 @@ pub fn recover(ring: Ring) -> Recovery {
   overlapped = overlaps.between_sessions(found, ring.header.capacity)
   last_laps = laps.arrange(edit found, ring.header.capacity)
   all = candidates(ring.header, found, last_laps)
-  readings = choose(ring.header, found, last_laps, all)
+  winners = choose(ring.header, found, last_laps, all)
+  readings = with_earlier_lap(ring.header, found, last_laps, winners)
 
   prove marks.is_survey(ring, found)
   prove every account: undamaged.Account {
@@ -137,7 +138,6 @@ pub fn recover(ring: Ring) -> Recovery {
     undamaged.has_its_lap(ring, account, ring.survey(), found, last_laps)
   }
 
-  prove every reading in readings { is_candidate(ring.header, found, last_laps, reading) }
   proof overlaps.order_is_ignored(overlapped, ring.survey(), found, ring.header.capacity)
   rivals = disputed_sessions(ring.header, found, last_laps, all, readings, overlapped)
   Recovery { records: found, readings, rivals }
@@ -191,6 +191,98 @@ fn choose(header: Header, ordered: [Record], last_laps: [Lap], all: [Reading]) -
   all.filter(reading => {
     reading.votes.count() == most_votes or discarded.any(lap => lap.from == reading.from)
   })
+}
+
+// A very old page can seem newer than the current lap, which then isn't its session's last, and
+// has no part in the vote. If both pointers support such a lap, it's shown beside the winners.
+fn with_earlier_lap(
+  header: Header,
+  ordered: [Record],
+  last_laps: [Lap],
+  winners: [Reading],
+) -> List<Reading> {
+  proved require laps.are_last_laps(ordered, last_laps, header.capacity)
+  proved require ordered.all_distinct(record => record.offset)
+  proved require are_in_order(winners, ordered.size) and winners.is_empty() == ordered.is_empty()
+  proved require every reading in winners { is_candidate(header, ordered, last_laps, reading) }
+  proved require every reading in winners {
+    not reading.votes.head or header.head < header.capacity
+  }
+
+  proved require every lap in last_laps { has_start_of_pointers(header, ordered, lap, winners) }
+  claim are_in_order(result, ordered.size) and result.is_empty() == ordered.is_empty()
+  claim every reading in result {
+    marks.is_one_lap(ordered, reading.from, reading.to, header.capacity)
+      and (not reading.votes.head or header.head < header.capacity)
+  }
+
+  claim every lap in last_laps {
+    if ordered[lap.from].offset == header.tail { result == winners }
+  }
+
+  claim every from in 0..ordered.size {
+    every to in from + 1..=ordered.size {
+      if is_between_pointers(header, ordered, from, to) { has_both_votes(result, from, to) }
+    }
+  }
+
+  from = ordered.find_where(record => record.offset == header.tail) else return winners
+  prove every start in 0..ordered.size {
+    every to in start + 1..=ordered.size {
+      if is_between_pointers(header, ordered, start, to) { start == from }
+    }
+  }
+
+  if last_laps.first_where(lap => lap.from <= from < lap.to) is some(lap) {
+    proof laps.ends_with_its_session(ordered, lap, from, header.capacity)
+    prove every to in from + 1..=ordered.size {
+      if is_between_pointers(header, ordered, from, to) { to == lap.to }
+    }
+
+    return winners
+  }
+
+  earlier = reading_from_tail(header, ordered, from) else return winners
+  prove every lap in last_laps {
+    if from < lap.to { earlier.to <= lap.to }
+  } by {
+    laps.ends_with_its_session(ordered, lap, from, header.capacity)
+  }
+
+  prove every reading in winners {
+    if reading.from < from {
+      comes_before(reading, earlier)
+    } else {
+      comes_before(earlier, reading)
+    }
+  }
+
+  at = winners.partition_point(reading => reading.from < from)
+  winners[..at] + [earlier] + winners[at..]
+}
+
+// The reading that starts at the tail's record, if the head supports it too.
+fn reading_from_tail(header: Header, ordered: [Record], from: Size) -> Reading? {
+  proved require from < ordered.size and marks.all_fit(ordered, header.capacity)
+  claim if result is some(reading) {
+    reading.from == from
+      and laps.is_lap(ordered, from, reading.to, header.capacity)
+      and reading.votes.tail
+      and reading.votes.head
+      and header.head < header.capacity
+  }
+
+  claim every to in from + 1..=ordered.size {
+    if is_between_pointers(header, ordered, from, to) { result?.to == to }
+  }
+
+  to = laps.end_of_lap(ordered, from, header.capacity)
+
+  // If the lap could go further back, the head has to explain why the tail has given that up.
+  has_older = from > 0 and laps.end_of_lap(ordered, from - 1, header.capacity) >= to
+  oldest = if has_older { from - 1 } else { from }
+  if not head_supports(header, ordered[oldest..to], from - oldest) { return none }
+  Reading { from, to, votes: Votes { tail: true, head: true, records: false } }
 }
 
 // The sessions that have no reading but may be the current one, in the order of their records.
@@ -391,7 +483,7 @@ pub fn Recovery.leftovers(self) -> List<Record> {
       outside(@records, @readings, i) == leftovers + @records[next..max(next, min(i, reading.from))]
     }
 
-    // Readings are in order, and two of one lap overlap.
+    // Readings are in order, and may overlap.
     if next < reading.from { leftovers.extend(@records[next..reading.from]) }
     next = reading.to
   }
@@ -465,13 +557,28 @@ pub spec fn is_from_oldest(header: Header, ordered: [Record], lap: Lap, reading:
         }
 }
 
+// Whether any stretch of the lap that lies between the pointers is a reading with both votes.
+pub spec fn has_start_of_pointers(
+  header: Header,
+  ordered: [Record],
+  lap: Lap,
+  readings: [Reading],
+) -> Bool {
+  every from in lap.from..lap.to {
+    if is_between_pointers(header, ordered, from, lap.to) { has_both_votes(readings, from, lap.to) }
+  }
+}
+
 // A timeline may start at the oldest record of any lap, or a little later if the tail says so.
 fn candidates(header: Header, ordered: [Record], last_laps: [Lap]) -> List<Reading> {
   proved require laps.are_in_order(last_laps, ordered.size)
   proved require marks.all_fit(ordered, header.capacity)
+  proved require ordered.all_distinct(record => record.offset)
+  proved require every lap in last_laps { laps.is_lap(ordered, lap.from, lap.to, header.capacity) }
   claim are_in_order(result, ordered.size) and result.is_empty() == last_laps.is_empty()
   claim every reading in result { not reading.votes.head or header.head < header.capacity }
   claim are_candidates(header, ordered, last_laps, result)
+  claim every lap in last_laps { has_start_of_pointers(header, ordered, lap, result) }
 
   could_be_current = vote_of_records(ordered, last_laps, header.capacity)
   var readings = List<Reading>()
@@ -483,7 +590,12 @@ fn candidates(header: Header, ordered: [Record], last_laps: [Lap]) -> List<Readi
       any reading in readings { is_from_oldest(header, ordered, done, reading) }
     }
 
+    invariant every done in last_laps[..i] {
+      has_start_of_pointers(header, ordered, done, readings)
+    }
+
     lap_records = ordered[lap.from..lap.to]
+    proof pointers_vote(header, ordered, lap)
     votes = Votes {
       tail: header.tail == lap_records[0].offset,
       head: head_supports(header, lap_records, 0),
@@ -503,6 +615,20 @@ fn candidates(header: Header, ordered: [Record], last_laps: [Lap]) -> List<Readi
   }
 
   readings
+}
+
+proof fn pointers_vote(header: Header, ordered: [Record], lap: Lap) {
+  require marks.all_fit(ordered, header.capacity), ordered.all_distinct(record => record.offset)
+  require laps.is_lap(ordered, lap.from, lap.to, header.capacity)
+  claim every from in lap.from..lap.to {
+    if is_between_pointers(header, ordered, from, lap.to) {
+      head_supports(header, ordered[lap.from..lap.to], from - lap.from)
+        and (from == lap.from
+          or released_count(header, ordered[lap.from..lap.to]) == from - lap.from)
+    }
+  }
+
+  laps.part_is_a_lap(ordered, lap.from, lap.to, header.capacity)
 }
 
 // How many of a lap's records the tail has passed, if a writer could have moved it there to make

@@ -237,3 +237,32 @@ test "of two laps that are equally wide, neither is the widest for having a lowe
   (writer.header.head, writer.header.tail) = (0xffff_ffff, 0xffff_ffff)
   expect readings_of(writer).sorted() == [[1, 2, 3, 4], [1, 3, 4], [2]]
 }
+
+test "a tie: the pointers' lap shares records with a newer one, which its start can't be in" {
+  earlier = ring_after(18, capacity: 400)
+  var writer = ring_after(20, capacity: 400)
+  writer.header = earlier.header
+  writer.store(320, earlier.area[320..360])
+  expect readings_of(writer)
+    == [[8, 10, 11, 12, 13, 14, 15, 16, 17], [10, 11, 12, 13, 14, 15, 16, 17, 19]]
+  expect leftovers_of(writer) == []
+}
+
+test "an earlier lap is a timeline only if both pointers support it, and it can give up records" {
+  var writer = ring_after(10, capacity: 400), early = empty_ring(400)
+  early.next_sequence = 0x7000_0000
+  write_records(edit early, 10)
+  writer.store(120, early.area[120..200])
+  for (tail, head, lap) in [
+    (0, 0, [u32(0), 1, 2, 5, 6, 7, 8, 9][..]),
+    (40, 40, [u32(1), 2, 5, 6, 7, 8, 9][..]),
+    (80, 44, [u32(2), 5, 6, 7, 8, 9][..]),
+    (80, 40, []),
+    (40, 0, []),
+    (0, 360, []),
+    (1, 0, []),
+  ] {
+    (writer.header.tail, writer.header.head) = (u32(tail), u32(head))
+    expect readings_of(writer).join([]) == lap + [0x7000_0003, 0x7000_0004]
+  }
+}
