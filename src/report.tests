@@ -439,3 +439,36 @@ test "a page that's old enough to seem newer doesn't hide the start that both po
         0x00000080  #1879048196  1879.052314s  thread 1  "old!"
     """
 }
+
+test "a full ring's head isn't called wrong when the newest records are lost" {
+  var writer = net_ring()
+  for micros in [500, 1000, 1798, 2393, 4156, 5170, 5688] {
+    write_message(edit writer, micros, "tick")
+  }
+
+  lose_records(edit writer, 3)
+  writer.store(0, [0; 64])
+  expect report_on(writer.ring()) == """
+      start: #2 of session 0000000a, supported by the tail and the records
+      tail 0x00000040: confirmed
+    ? head 0x00000040: unconfirmed: it points to #2, so it is wrong, or records are lost
+      timeline: 5 committed
+        0x00000040  #2  0.001798s  thread 1  "tick"
+        0x00000060  #3  0.002393s  thread 1  "tick"
+        0x00000080  #4  0.004156s  thread 1  "tick"
+        0x000000a0  #5  0.005170s  thread 1  "tick"
+        0x000000c0  #6  0.005688s  thread 1  "tick"
+    """
+}
+
+test "nor is either pointer, when the records that they've passed are still there" {
+  var writer = net_ring(512)
+  for _ in 0..18 { write_message(edit writer, 1000, "tick") }
+  for _ in 0..2 { _ = writer.reserve(event([0; 80])) }
+  expect report_on(writer.ring(), :summary) == """
+      start: #2 of session 0000000a, supported by the records alone
+    ? tail 0x00000120: unconfirmed: it points to #9, so it is wrong, or records are lost
+    ? head 0x00000118: unconfirmed: it points inside #8, so it is wrong, or records are lost
+      timeline: 16 committed
+    """
+}
