@@ -2,7 +2,7 @@
 // account of what they wrote. The account comes from LAYOUT.md, and uses none of the reader's code.
 import random { Rng }
 import ./pointers
-import ./records { Record, State }
+import ./records { Record, Ring, State }
 import ./recovery { recover }
 import ./report
 import ./samples { empty_ring }
@@ -452,6 +452,29 @@ fn damage(edit writer: Writer, load: Workload, harm: Harm) {
       age = min(steps % 32, load.steps)
       earlier = run(Workload { ..load, steps: load.steps - age }).writer.area
       writer.store(at, earlier[Int(at) % capacity..].first_items(capacity * size / 256))
+    }
+  }
+}
+
+test "whatever befalls the records, a correct pointer is confirmed, or its line allows for a loss" (
+  load: Workload,
+  harms: [Harm; 3],
+  unwritten: u8,
+  cut: u8?,
+) {
+  var writer = run(load).writer, rng = random.new(load.seed)
+  for _ in 0..Int(unwritten % 4) {
+    _ = writer.reserve(random_event(edit rng, load.sizes, writer))
+  }
+
+  for harm in harms {
+    damage(edit writer, load, harm)
+    ring = Ring { header: writer.header, area: writer.area[..writer.area.size - Int(cut else 0)] }
+    var text = List<u8>()
+    _ = report.write_ring(ring, recover(ring), :summary, piece => text.extend(piece))
+    for line in text.split('\n') {
+      if not line.starts_with("? tail ") and not line.starts_with("? head ") { continue }
+      expect line.ends_with(" lost") and not line.contains(": wrong")
     }
   }
 }

@@ -17,9 +17,15 @@ pub type Verdict =
   | inside_record(u32)
   | at_no_record
 
+// Whether a writer could ever leave a pointer there.
+pub spec fn is_legal(pointer: u32, capacity: Int) -> Bool {
+  pointer < capacity and pointer % 4 == 0
+}
+
 pub fn check_tail(header: Header, timeline: [Record], votes: Votes) -> Verdict {
   require not timeline.is_empty()
   proved require marks.all_fit(timeline, header.capacity)
+  claim if is_legal(header.tail, header.capacity) { result is not :impossible }
 
   if votes.tail { return :confirmed }
 
@@ -34,6 +40,7 @@ pub fn check_head(header: Header, timeline: [Record], votes: Votes) -> Verdict {
   require not timeline.is_empty()
   proved require marks.all_fit(timeline, header.capacity)
   proved require not votes.head or header.head < header.capacity
+  claim if is_legal(header.head, header.capacity) { result is not :impossible }
 
   end = end_of(timeline[timeline.size - 1], header.capacity)
   if header.head == end { return :confirmed }
@@ -56,6 +63,8 @@ fn is_past_a_record(header: Header, end: Int) -> Bool {
 
 // Both pointers of a ring that was never written to are 0.
 pub fn check_unused(pointer: u32, capacity: Capacity) -> Verdict {
+  claim if is_legal(pointer, capacity) { result is not :impossible }
+
   if pointer == 0 { :confirmed } else { locate(pointer, [], capacity) }
 }
 

@@ -338,8 +338,16 @@ fn supporters(votes: Votes) -> Str {
 }
 
 fn pointer_line(name: Str, pointer: u32, verdict: Verdict) -> Text {
-  finding = match verdict {
-    :confirmed => return "  {name} 0x{pointer.hex(8)}: confirmed"
+  mark = if verdict is :confirmed { ' ' } else { '?' }
+  "{mark} {name} 0x{pointer.hex(8)}: {finding(verdict)}"
+}
+
+fn finding(verdict: Verdict) -> Text {
+  // Any place that a writer could have left a pointer may be right, if records are lost.
+  claim result.bytes.starts_with("wrong") == (verdict is :impossible)
+
+  match verdict {
+    :confirmed => "confirmed"
     :reserving(size) => "{size} bytes were reserved for a record that is unwritten or lost"
     :may_be_moving => "unconfirmed: a writer had just moved it, or it is wrong, or records are lost"
     :impossible => "wrong: no record can begin there"
@@ -347,8 +355,6 @@ fn pointer_line(name: Str, pointer: u32, verdict: Verdict) -> Text {
     :inside_record(sequence) => "wrong: it points inside #{sequence}"
     :at_no_record => "unconfirmed: it is wrong, or records at that end of the timeline are lost"
   }
-
-  "? {name} 0x{pointer.hex(8)}: {finding}"
 }
 
 fn gap_line(gap: Gap, next: Record) -> Text {
