@@ -30,6 +30,7 @@
 13. A session is always a timeline or `disputed`, once, if no other session's #0 begins exactly where
     its newest record ends, and one of its records shares no byte with another session's. Records in
     every state count. This holds against three votes too, and changes no timeline.
+14. In an undamaged header, a correct pointer never gets the verdict `wrong`.
 
 ## Other rules
 - The layout stays as it is, since the dumps come from writers that we can't change.
@@ -53,6 +54,8 @@
   the new one has begun to overwrite is shown as lost, corrupt or unfinished.
 - A pointer that's caught between steps 1 and 2, or in a new session's first reservation, can't be
   told from a wrong one. It's reported as unconfirmed.
+- So is one that points to or inside a record where the timeline doesn't explain it, since records
+  may be lost. A pointer is only `wrong` if it's outside the ring, or not a multiple of 4.
 - If the pointers fit a new session's first write after a lap that looks old, and no start has two
   votes, that lap ties with the starts that have the most.
 - A session with no timeline is named as `disputed` if it has as many votes as a timeline, if the

@@ -92,7 +92,7 @@ fn Written.matches(self, record: Record) -> Bool {
   (record.session, record.sequence, record.offset) == (@session, @sequence, @offset)
 }
 
-fn expect_no_pointer_called_wrong(writer: Writer, timeline: [Record], votes: recovery.Votes) {
+fn expect_no_pointer_at_a_record(writer: Writer, timeline: [Record], votes: recovery.Votes) {
   tail = pointers.check_tail(writer.header, timeline, votes)
   head = pointers.check_head(writer.header, timeline, votes)
   for verdict in [tail, head] { expect verdict is not :at_record(_) | :inside_record(_) }
@@ -114,7 +114,7 @@ fn expect_exactly(writer: Writer, held: [Written]) {
   for reading in readings {
     timeline = found.timeline(reading)
     expect timeline.size == held.size
-    expect_no_pointer_called_wrong(writer, timeline, reading.votes)
+    expect_no_pointer_at_a_record(writer, timeline, reading.votes)
     for i, record in timeline {
       expect held[i].matches(record)
       expect record.state == held[i].state

@@ -342,6 +342,8 @@ fn pointer_line(name: Str, pointer: u32, verdict: Verdict) -> Text {
   "{mark} {name} 0x{pointer.hex(8)}: {finding(verdict)}"
 }
 
+const wrong_or_lost = "so it is wrong, or records are lost"
+
 fn finding(verdict: Verdict) -> Text {
   // Any place that a writer could have left a pointer may be right, if records are lost.
   claim result.bytes.starts_with("wrong") == (verdict is :impossible)
@@ -351,8 +353,8 @@ fn finding(verdict: Verdict) -> Text {
     :reserving(size) => "{size} bytes were reserved for a record that is unwritten or lost"
     :may_be_moving => "unconfirmed: a writer had just moved it, or it is wrong, or records are lost"
     :impossible => "wrong: no record can begin there"
-    :at_record(sequence) => "wrong: it points to #{sequence}"
-    :inside_record(sequence) => "wrong: it points inside #{sequence}"
+    :at_record(sequence) => "unconfirmed: it points to #{sequence}, {wrong_or_lost}"
+    :inside_record(sequence) => "unconfirmed: it points inside #{sequence}, {wrong_or_lost}"
     :at_no_record => "unconfirmed: it is wrong, or records at that end of the timeline are lost"
   }
 }

@@ -50,7 +50,7 @@ fn damaged_ring() -> Writer {
 test "each doubtful part is marked" {
   expect report_on(damaged_ring().ring()) == """
       start: #0 of session 0000000a, supported by the head and the records
-    ? tail 0x000000a4: wrong: it points inside #4
+    ? tail 0x000000a4: unconfirmed: it points inside #4, so it is wrong, or records are lost
       head 0x000000e8: confirmed
       timeline: 2 committed, 1 unfinished, 1 corrupt
         0x00000000  #0  0.001500s  thread 3  "message 0000"
