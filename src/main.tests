@@ -1,4 +1,5 @@
 // These tests run the real main on a simulated machine.
+import crc
 import tasks
 import server/scenarios { CommandResult, read_file, read_file_bytes, run_command, write_file }
 import ./layout { Header }
@@ -152,6 +153,50 @@ test "a header with a damaged id or an illegal capacity is only listed" with sce
   with_tool(() => {
     expect run_command("scan -", input: with_byte(image, 8, 0x44) + with_byte(image, 12, 1))
       == CommandResult { exit_code: 1, stdout }
+  })
+}
+
+test "the tracer's own text is skipped, and leaves a dump clean" with scenarios {
+  var strings =
+    ["usage", "TRCRING1", "out of memory", "cannot start tracing"].join("\0").into_bytes()
+  strings.grow_to(64, 0)
+  stdout = """
+    skipped: the TRCRING1 at 0x00000006 looks like plain text
+
+    ring 1 "net" at 0x00000040, 256 bytes
+      start: #0 of session 0000000a, supported by the tail, the head and the records
+      tail 0x00000000: confirmed
+      head 0x00000040: confirmed
+      timeline: 2 committed
+        0x00000000  #0  0.000516s  thread 1  "open"
+        0x00000020  #1  0.001143s  thread 1  "send"
+
+    364 bytes scanned: 1 ring, 0 with doubtful parts, 0 more not read
+
+    """
+  with_tool(() => {
+    expect run_command("scan -", input: strings + opened_then(1143, "send").image())
+      == CommandResult { stdout }
+  })
+}
+
+test "a header isn't plain text if its checksum matches, or the dump cuts it off" with scenarios {
+  var too_small = net_ring().header.encode()
+  too_small.store_le32(12, 64)
+  too_small.store_le32(32, crc.crc32c(0, too_small[..32]))
+  image = concat(["TRCRING1", zeros(56), too_small, zeros(20), "TRCRING1\0bye\0"])
+  stdout = """
+    skipped: the TRCRING1 at 0x00000000 looks like plain text
+
+    ? not read: the ring header at 0x00000040 is damaged or cut off
+
+    ? not read: the ring header at 0x00000080 is damaged or cut off
+
+    141 bytes scanned: 0 rings, 0 with doubtful parts, 2 more not read
+
+    """
+  with_tool(() => {
+    expect run_command("scan -", input: image) == CommandResult { exit_code: 1, stdout }
   })
 }
 
