@@ -229,6 +229,47 @@ test "a damaged header needs a record that begins in the first 4,096 bytes" with
   })
 }
 
+type Printable = u8 where ' ' <= it <= '~'
+
+test "text after a TRCRING1 adds a line, and changes neither the counts nor the exit code" (
+  text: [Printable; 36],
+  size: u8,
+  seed: u64,
+  damage: Damage,
+) with scenarios {
+  // The rest of its 44 bytes may be the start of a real ring.
+  before = concat(["TRCRING1", text[..8 + Int(size) % 29].map(byte => u8(byte))])
+  image = practice.make(seed, 256, damage).image
+  command = each("scan -", "threads -", "scan --ring other -")
+  with_tool(() => {
+    without = run_command(command, input: zeros(before.size) + image)
+    stdout = "skipped: the TRCRING1 at 0x00000000 looks like plain text\n\n" + without.stdout
+    expect run_command(command, input: before + image) == CommandResult { ..without, stdout }
+  })
+}
+
+test "a header with an illegal capacity is skipped just if no record begins in 4,096 bytes" (
+  capacity: u32,
+) with scenarios {
+  illegal = if layout.Capacity.of(capacity) is none { capacity } else { capacity + 1 }
+  with_tool(() => {
+    for offset in [0, 4, 3068, 4092, 4096] {
+      var writer = net_ring(8192)
+      writer.header.head = u32(offset)
+      write_unfinished(edit writer, event([0; 996]), 0)
+      var image = writer.image()
+      image.store_le32(12, illegal)
+      for size in [43, 44, 44 + offset + 23, 44 + offset + 24, image.size] {
+        result = run_command("scan -", input: image[..size])
+        is_listed = size < 44 or (offset < 4096 and size >= 44 + offset + 24)
+        expect result.exit_code == 1
+        expect result.stdout.starts_with(if is_listed { "? not read: " } else { "skipped: " })
+        expect result.stdout.ends_with(" {Int(is_listed)} more not read\n")
+      }
+    }
+  })
+}
+
 fn after_title(report: Str) -> Str { report.cut('\n').1 else panic("a report has a last line") }
 
 // Bytes 16 to 35 of a header are its name and its checksum.
