@@ -71,8 +71,12 @@
   needs its first 24 bytes and a length that the capacity allows. No field is repaired or guessed.
 - Such a ring is doubtful, and says so straight after its title. It's otherwise like any other, so
   the rings within its stated size lie inside it, and it counts toward the 16 below.
+- A `TRCRING1` is `skipped` as plain text if its 44 bytes are all there, their checksum fails, their
+  capacity is illegal, and no record with their id begins in the 4,096 bytes after them, supposing
+  the largest capacity. Its line is printed under `--ring` too, and counts toward neither the last
+  line nor the exit code. A dump with no ring still exits with 1.
 - Any other `TRCRING1` in the dump is listed as not read. One that's in the name of an undamaged
-  header, or in a committed message, is ignored.
+  header, or in a committed message, is ignored, and has neither line.
 - A ring inside another's memory is read too. One that's inside 16 others is only listed, so that a
   pile of headers can't take quadratic time. To read it, pipe in the dump from its offset.
 - A ring that the end of the dump cuts off is read as far as it goes.

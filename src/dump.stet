@@ -66,7 +66,11 @@ fn Scanner.visit(edit self, edit input: io.Reader, add: fn([u8]) fails io.Error)
   @enclosing.retain(outer => outer.end > at)
   if @enclosing.any(outer => outer.vouches_for(at)) { return }
 
-  header = peek_header(edit input) else return @pass_over(at, "is damaged or cut off", add)
+  header = peek_header(edit input) else {
+    if not is_plain_text(edit input) { return @pass_over(at, "is damaged or cut off", add) }
+    return add("skipped: the {magic} at 0x{at.hex(8)} looks like plain text\n\n")
+  }
+
   if @enclosing.size >= max_overlap {
     return @pass_over(at, "lies inside {max_overlap} other rings", add)
   }
@@ -87,11 +91,23 @@ fn may_be_named(header: Header, name: List<u8>?) -> Bool {
 fn peek_header(edit input: io.Reader) -> Header? {
   _ = input.fill(header_size)
   header = try layout.parse_header(input.buffered())
-  if not header.is_damaged { return header }
+  if not header.is_damaged or has_early_record(edit input, header) { header } else { none }
+}
+
+// Whether nothing but the magic suggests a ring at the input's position, as in the tracer's own
+// text.
+fn is_plain_text(edit input: io.Reader) -> Bool {
+  _ = input.fill(header_size)
+  supposed = layout.suppose_header(input.buffered()) else return false
+  not has_early_record(edit input, supposed)
+}
+
+fn has_early_record(edit input: io.Reader, header: Header) -> Bool {
+  require input.buffered().size >= header_size
 
   // Filling its whole capacity would let a stray magic cost as much memory as the largest ring.
   _ = input.fill(header_size + min(header.capacity, records.early_size))
-  if buffered_ring(input, header).has_early_record() { header } else { none }
+  buffered_ring(input, header).has_early_record()
 }
 
 // As much of the ring at the input's position as has been read.

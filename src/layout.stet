@@ -52,8 +52,22 @@ pub fn parse_header(bytes: [u8]) -> Header? {
     name: name[..name.find_or_end(0)],
     head: bytes.load_le32(36),
     tail: bytes.load_le32(40),
-    is_damaged: bytes.load_le32(checksum_at) != crc.crc32c(0, bytes[..checksum_at]),
+    is_damaged: not has_right_checksum(bytes),
   }
+}
+
+// If `bytes` start with a whole header whose checksum fails and whose capacity is illegal, returns
+// one with its id and the largest capacity, by which to look for its records.
+pub fn suppose_header(bytes: [u8]) -> Header? {
+  if bytes.size < header_size or has_right_checksum(bytes) { return none }
+  if Capacity.of(bytes.load_le32(12)) is not none { return none }
+  Header { id: bytes.load_le32(8), capacity: max_capacity, name: [], is_damaged: true }
+}
+
+fn has_right_checksum(bytes: [u8]) -> Bool {
+  proved require bytes.size >= header_size
+
+  bytes.load_le32(checksum_at) == crc.crc32c(0, bytes[..checksum_at])
 }
 
 pub fn Header.encode(self) -> List<u8> {

@@ -322,8 +322,9 @@ test "the magic in a damaged name isn't ignored, but in a committed message it i
   writer.write(event("TRCRING1".bytes))
   with_tool(() => {
     report = run_command("scan -", input: misnamed(writer)).stdout
-    expect report.contains("? not read: the ring header at 0x00000013 is damaged or cut off\n")
-    expect report.ends_with("1 ring, 1 with doubtful parts, 1 more not read\n")
+    expect report.contains("skipped: the TRCRING1 at 0x00000013 looks like plain text\n")
+    expect report.count("skipped: ") == 1
+    expect report.ends_with("1 ring, 1 with doubtful parts, 0 more not read\n")
   })
 }
 

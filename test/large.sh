@@ -51,3 +51,10 @@ tail -n 1 report | grep -q ': 0 rings, 0 with doubtful parts, 524288 more not re
 head -c 160 largest | pile_up 17
 cat pile | scan_doubtful
 tail -n 1 report | grep -q ': 16 rings, 16 with doubtful parts, 131056 more not read$'
+
+# Each of these is searched for a record too, and is plain text. The ring after them stays clean.
+printf 'TRCRING1 is a magic' | pile_up 19
+"$PROGRAM" generate clean --damage undamaged --seed 3 > key
+cat pile clean | "$PROGRAM" scan --summary - > report
+[ "$(grep -c '^skipped: ' report)" = 524288 ]
+tail -n 1 report | grep -q ': 1 ring, 0 with doubtful parts, 0 more not read$'
