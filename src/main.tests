@@ -140,6 +140,22 @@ test "a wrong capacity is taken as it stands" with scenarios {
   })
 }
 
+test "a size that's too large makes leftovers of the records before the wrap" with scenarios {
+  var writer = net_ring(8192)
+  for i in 0..256 + 113 {
+    write_events(edit writer, [(if i < 256 { 1 } else { 2 }, i, "tick")])
+  }
+
+  image = with_byte(writer.image(), 14, 1) + zeros(65536)
+  with_tool(() => {
+    result = run_command("threads -", input: image)
+    expect result.exit_code == 1 and result.stdout.contains(" 73728 bytes\n{warning}")
+    expect result.stdout.contains("not in the current lap: 143 committed\n")
+    expect result.stdout.contains("thread 2: 113 committed")
+    expect not result.stdout.contains("thread 1")
+  })
+}
+
 test "a header with a damaged id or an illegal capacity is only listed" with scenarios {
   image = opened_and_sent().image()
   stdout = """
