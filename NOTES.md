@@ -1,10 +1,7 @@
 # Notes
 
 ## Open questions
-- With `threads --match`, should a block show its thread's last record if that doesn't match? The
-  ticket asks for the last matching records, but rule 10 says that every block shows the last one,
-  and the ticket doesn't name that rule. So rule 10 is kept, and that record follows the matching
-  ones, on an ordinary line. To leave it out, the owner would have to change rule 10.
+None.
 
 ## Rules that must always hold
 1. An undamaged ring yields exactly its committed records, in order.
