@@ -215,6 +215,19 @@ fn write_threads<E>(
 
   var absent = copy selection.only
   blocks = threads.blocks(timeline, ring.header.capacity, is_end_in_doubt)
+
+  // Each record is in its thread's block, so a thread that has a matching one isn't passed over.
+  prove every record in timeline {
+    any block in blocks {
+      block.thread == record.thread and any at in block.places { timeline[at] == record }
+    }
+  }
+
+  // An empty text is in every message.
+  prove every record in timeline {
+    if selection.text.is_empty() { marks.matches(ring, record, selection.text) }
+  }
+
   for i, block in blocks {
     invariant every done in blocks[..i] {
       if (selection.only.is_empty() or selection.only.has(done.thread))
