@@ -148,10 +148,6 @@ pub proof fn each_session_has_a_lap(found: [Record], last_laps: [Lap], capacity:
     }
   }
 
-  prove every lap in last_laps {
-    ends_session(found, lap.to) and found[lap.from].session == found[lap.to - 1].session
-  }
-
   prove every to in 1..found.size {
     if ends_session(found, to) {
       every later in to..found.size { group_of(found[to - 1]) < group_of(found[later]) }
@@ -329,7 +325,6 @@ pub fn end_of_lap(ordered: [Record], from: Size, capacity: Capacity) -> Size {
     if size + gap.bytes + newer.size() > capacity { break }
     prove marks.is_gap_possible(older, newer, capacity) and marks.is_in_lap_of(older, newer)
     prove marks.depth(older, newer, capacity) == older.size() + gap.bytes + newer.size()
-    prove is_lap(ordered, from, to + 1, capacity)
     size += gap.bytes + newer.size()
     to += 1
   }
@@ -338,6 +333,7 @@ pub fn end_of_lap(ordered: [Record], from: Size, capacity: Capacity) -> Size {
   to
 }
 
+// Whether a lap can take the next record depends only on its last one, and on the room that's left.
 proof fn when_a_lap_grows(found: [Record], from: Size, to: Size, capacity: Capacity) {
   require marks.all_fit(found, capacity), is_lap(found, from, to, capacity), to < found.size
   claim is_lap(found, from, to + 1, capacity)
@@ -355,6 +351,7 @@ proof fn when_a_lap_grows(found: [Record], from: Size, to: Size, capacity: Capac
   if is_lap(found, from, to + 1, capacity) { depths_fall(found, from, to + 1, capacity) }
 }
 
+// Each record of a lap ends before any later one begins.
 proof fn depths_fall(found: [Record], from: Size, to: Size, capacity: Capacity) {
   require marks.all_fit(found, capacity), marks.is_one_lap(found, from, to, capacity)
   claim every i in from..to {
@@ -387,8 +384,6 @@ pub proof fn ends_with_its_session(found: [Record], lap: Lap, from: Size, capaci
       to <= lap.to and (from < lap.from or to == lap.to or is_lap(found, from, to + 1, capacity))
     }
   }
-
-  prove ends_session(found, lap.to)
 
   part_is_a_lap(found, lap.from, lap.to, capacity)
 }

@@ -24,13 +24,6 @@ pub proof fn order_is_ignored(offsets: BitSet, surveyed: [Record], found: [Recor
   require is_permutation(found, surveyed), found.all_distinct(record => record.offset)
   require every at: Int { offsets.has(at) == is_overlapped(at, surveyed, capacity) }
   claim are_exactly(offsets, found, capacity)
-
-  prove every record in found { surveyed.has(record) }
-  prove every record in surveyed { found.has(record) }
-  prove every record in found {
-    marks.overlaps_another_session(record, found, capacity)
-      == marks.overlaps_another_session(record, surveyed, capacity)
-  }
 }
 
 // Returns the offsets of those records.

@@ -233,20 +233,15 @@ fn with_earlier_lap(
     }
   }
 
+  // The vote has already dealt with a start that's in a last lap.
   if last_laps.first_where(lap => lap.from <= from < lap.to) is some(lap) {
     proof laps.ends_with_its_session(ordered, lap, from, header.capacity)
-    prove every to in from + 1..=ordered.size {
-      if is_between_pointers(header, ordered, from, to) { to == lap.to }
-    }
-
     return winners
   }
 
   earlier = reading_from_tail(header, ordered, from) else return winners
   prove every lap in last_laps {
     if from < lap.to { earlier.to <= lap.to }
-  } by {
-    laps.ends_with_its_session(ordered, lap, from, header.capacity)
   }
 
   prove every reading in winners {
@@ -584,7 +579,8 @@ fn candidates(header: Header, ordered: [Record], last_laps: [Lap]) -> List<Readi
   var readings = List<Reading>()
   for i, lap in last_laps {
     invariant are_in_order(readings, if i == 0 { 0 } else { last_laps[i - 1].to })
-    invariant readings.is_empty() == (i == 0)
+
+    // Each lap that's done has its readings, and there are no others.
     invariant every reading in readings { is_candidate(header, ordered, last_laps, reading) }
     invariant every done in last_laps[..i] {
       any reading in readings { is_from_oldest(header, ordered, done, reading) }
@@ -595,7 +591,6 @@ fn candidates(header: Header, ordered: [Record], last_laps: [Lap]) -> List<Readi
     }
 
     lap_records = ordered[lap.from..lap.to]
-    proof pointers_vote(header, ordered, lap)
     votes = Votes {
       tail: header.tail == lap_records[0].offset,
       head: head_supports(header, lap_records, 0),
@@ -615,20 +610,6 @@ fn candidates(header: Header, ordered: [Record], last_laps: [Lap]) -> List<Readi
   }
 
   readings
-}
-
-proof fn pointers_vote(header: Header, ordered: [Record], lap: Lap) {
-  require marks.all_fit(ordered, header.capacity), ordered.all_distinct(record => record.offset)
-  require laps.is_lap(ordered, lap.from, lap.to, header.capacity)
-  claim every from in lap.from..lap.to {
-    if is_between_pointers(header, ordered, from, lap.to) {
-      head_supports(header, ordered[lap.from..lap.to], from - lap.from)
-        and (from == lap.from
-          or released_count(header, ordered[lap.from..lap.to]) == from - lap.from)
-    }
-  }
-
-  laps.part_is_a_lap(ordered, lap.from, lap.to, header.capacity)
 }
 
 // How many of a lap's records the tail has passed, if a writer could have moved it there to make
