@@ -1,7 +1,10 @@
 # Notes
 
 ## Open questions
-None.
+- Should rule 9 win over rule 1 when an undamaged ring is frozen in a new session's first write, and
+  both pointers happen to fit a record of an older lap that shows through? The same bytes fit a very
+  old page, and rule 9 holds even if the ring may be undamaged. So the report says `AMBIGUOUS`, and
+  shows that record beside the last session's exact timeline.
 
 ## Rules that must always hold
 1. An undamaged ring yields exactly its committed records, in order.

@@ -102,11 +102,12 @@ fn expect_exactly(writer: Writer, held: [Written]) {
   ring = writer.ring()
   found = recover(ring)
 
-  // Until a new session has a record, both pointers may happen to fit one before the last.
+  // Until a new session has a record, both pointers may happen to fit an earlier session or lap.
   is_restarting = held.any(entry => entry.session != writer.session)
   readings = found.readings.filter(reading => {
     timeline = found.timeline(reading)
-    is_before_last = is_restarting and timeline[0].session != held[0].session
+    is_before_last =
+      is_restarting and not timeline.any(record => held.any(entry => entry.matches(record)))
     not (is_before_last and reading.votes.head and has_both_pointers(writer, timeline))
   })
 
@@ -365,13 +366,7 @@ fn Written.as_left(self, before: Writer, after: Writer) -> Written? {
   Written { ..self, state: if bytes.ends_with([0; 4]) { :unfinished } else { :corrupt } }
 }
 
-test "until a new session has a record, the ring yields what's left of the last one" (
-  load: Workload,
-  seed: u32,
-) {
-  history = run(load)
-  var rng = random.new(seed)
-  event = random_event(edit rng, load.sizes, history.writer)
+fn expect_last_session(history: History, event: Event) {
   for progress in every_progress() {
     var frozen = copy history.writer
     frozen.restart(0xffff_ffff)  // No session of `run` ends in ff.
@@ -391,6 +386,32 @@ test "until a new session has a record, the ring yields what's left of the last 
       }
     } else {
       expect_exactly(frozen, held)
+    }
+  }
+}
+
+test "until a new session has a record, the ring yields what's left of the last one" (
+  load: Workload,
+  seed: u32,
+) {
+  history = run(load)
+  var rng = random.new(seed)
+  expect_last_session(history, random_event(edit rng, load.sizes, history.writer))
+}
+
+test "so it does if a record of an older lap shows through, just where the pointers are" {
+  for steps in 1..30 {
+    load = Workload {
+      seed: 1,
+      words: 64,
+      steps: u8(steps),
+      sizes: :two,
+      restarts: false,
+      stalls: true,
+    }
+
+    for seed in 0..10 {
+      expect_last_session(run(Workload { ..load, seed: u32(seed) }), samples.event([0; 4]))
     }
   }
 }
