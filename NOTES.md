@@ -27,9 +27,9 @@
 11. `threads` hides no doubt. A doubtful ring that's shown without `--thread` has a `?` line, and
     rules 2, 3, 8 and 9 hold for it as they do for `scan`.
 12. `scan --match` shows every matching record, even where the text runs across the wrap.
-13. A session is always a timeline or `disputed`, once, if no other session's #0 begins exactly where
-    its newest record ends, and one of its records shares no byte with another session's. Records in
-    every state count. This holds against three votes too, and changes no timeline.
+13. A session is always a timeline or `disputed`, once, if no other session's #0 begins exactly
+    where its newest record ends, and one of its records shares no byte with another session's.
+    Records in every state count. This holds against three votes too, and changes no timeline.
 14. In an undamaged header, a correct pointer never gets the verdict `wrong`.
 
 ## Other rules
