@@ -37,7 +37,7 @@ test "records from the lap before aren't in it, even in a gap with room for the 
   expect laps_of(writer) == [[10, 19]]
 }
 
-test "nor is one that lies before a gap with room for a whole lap of short records" {
+test "an old record isn't in the lap, even before a gap with room for a lap of short records" {
   var writer = empty_ring(1024), earlier = List<u8>()
   for i in 0..16 {
     if i == 8 { earlier = copy writer.area }

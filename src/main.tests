@@ -156,7 +156,8 @@ test "a size that's too large makes leftovers of the records before the wrap" wi
   })
 }
 
-test "a header with a damaged id or an illegal capacity is only listed" with scenarios {
+test "a header is listed if its id is damaged, or if it has a record but an illegal capacity"
+    with scenarios {
   image = opened_and_sent().image()
   stdout = """
     ? not read: the ring header at 0x00000000 is damaged or cut off
@@ -395,7 +396,7 @@ test "a ring header in a committed message isn't a ring, even after the wrap" wi
   })
 }
 
-test "nor is the magic anywhere in a ring's own name" with scenarios {
+test "the magic isn't a ring, wherever it is in a ring's own name" with scenarios {
   var writer = ring_after(1)
   writer.header.name = concat(["x".repeat(each(0..=8)), "TRCRING1"])
   with_tool(() => {
@@ -405,7 +406,7 @@ test "nor is the magic anywhere in a ring's own name" with scenarios {
   })
 }
 
-test "but a ring that has overwritten another's pointers is found" with scenarios {
+test "a ring that has overwritten another's pointers is found" with scenarios {
   with_tool(() => {
     image = empty_ring().image()[..36] + ring_after(1).image()
     expect run_command("scan -", input: image).stdout.contains("ring 2 \"test\" at 0x00000024")
@@ -998,7 +999,8 @@ test "a session isn't passed over because the dump's first part is from before i
   })
 }
 
-test "nor because the pointers are stale, and its first record has a flipped bit" with scenarios {
+test "a session is disputed if the pointers are stale and its first record has a flipped bit"
+    with scenarios {
   var writer = net_ring(512)
   write_events(edit writer, [(1, 545, "boot"), (2, 2155, "idle")])
   stale = copy writer.header

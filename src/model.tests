@@ -320,7 +320,10 @@ fn expect_exact_when_frozen(history: History, event: Event) {
   }
 }
 
-test "so does one that's frozen at any point of steps 1 to 4" (load: Workload, seed: u32) {
+test "an undamaged ring that's frozen at any point of steps 1 to 4 yields what it holds" (
+  load: Workload,
+  seed: u32,
+) {
   history = run(load)
   var rng = random.new(seed)
   expect_exact_when_frozen(history, random_event(edit rng, load.sizes, history.writer))
@@ -399,7 +402,7 @@ test "until a new session has a record, the ring yields what's left of the last 
   expect_last_session(history, random_event(edit rng, load.sizes, history.writer))
 }
 
-test "so it does if a record of an older lap shows through, just where the pointers are" {
+test "the last session is shown in a new one's first write, even if the pointers fit an old lap" {
   for steps in 1..30 {
     load = Workload {
       seed: 1,
@@ -444,7 +447,9 @@ test "no pointers make the current session a mere leftover, unless an old one sh
   }
 }
 
-test "nor does the loss of one of its records" (load: Workload) {
+test "no lost record makes the current session a mere leftover, unless an old one shows through" (
+  load: Workload,
+) {
   history = run(Workload { ..load, restarts: true })
   held = history.held()
   if held.size < 2 or history.has_old_session_showing(history.writer) { return }

@@ -148,7 +148,7 @@ test "a first reservation only brings back the session before last if both point
   }
 }
 
-test "but a short session that has lost its first record isn't taken for a reservation" {
+test "a short session that has lost its first record isn't taken for a reservation" {
   var writer = ring_after(2, capacity: 400)
   writer.restart(0xb)
   write_records(edit writer, 2)

@@ -98,7 +98,7 @@ test "pointers from before a restart don't pass off the later session as old" {
     .starts_with("? disputed: session 0000000b, among the leftovers, may be the current one\n")
 }
 
-test "nor do they if the later session has just filled the ring" {
+test "stale pointers don't pass off a later session as old when it has just filled the ring" {
   var writer = ring_after(3, capacity: 280)
   stale = copy writer.header
   writer.restart(0xb)
@@ -187,7 +187,7 @@ test "a tail that has moved before the head isn't called wrong" {
   expect report_on(writer.ring()).contains("\n? tail 0x000000c8: unconfirmed: ")
 }
 
-test "nor is the head of a new session's first reservation" {
+test "the head of a new session's first reservation isn't called wrong" {
   var writer = ring_after(10)
   writer.restart(0xb)
   _ = writer.reserve(event([]))
@@ -252,7 +252,7 @@ test "an old session that only shows through doesn't win undisputed" {
     """
 }
 
-test "but it does win undisputed if both pointers support it" {
+test "an old session that only shows through wins undisputed if both pointers support it" {
   var writer = old_session_showing()
   (writer.header.tail, writer.header.head) = (0, 64)
   expect report_on(writer.ring())
@@ -461,7 +461,7 @@ test "a full ring's head isn't called wrong when the newest records are lost" {
     """
 }
 
-test "nor is either pointer, when the records that they've passed are still there" {
+test "neither pointer is called wrong when the records that they've passed are still there" {
   var writer = net_ring(512)
   for _ in 0..18 { write_message(edit writer, 1000, "tick") }
   for _ in 0..2 { _ = writer.reserve(event([0; 80])) }
