@@ -2,7 +2,7 @@
 import ./records { Record, Ring }
 import ./recovery
 import ./report
-import ./samples { empty_ring, event }
+import ./samples { empty_ring, event, tie_of_sessions, write_unfinished }
 import ./writer { Writer }
 
 type Few = u8 where it < 4
@@ -134,14 +134,7 @@ test "sessions' numbers are random, so they decide nothing" (
 
 // Comparing every session with every other would run out of time.
 test "a ring in which each of 30,000 sessions is a rival" {
-  var writer = empty_ring(30_000 * 28)
-  for session in 0..30_000 {
-    writer.restart(u32(session))
-    writer.next_sequence = 1
-    writer.write(event([]))
-  }
-
-  (writer.header.head, writer.header.tail) = (1, 1)
+  writer = tie_of_sessions(30_000, thread: 3)
   expect report_lines(writer.ring())[0].contains("supports 30000 starting points equally")
 }
 
@@ -151,7 +144,7 @@ test "a ring in which each of 30,000 records overlaps the next, which is of anot
   for i in 0..30_000 {
     writer.restart(u32(i))
     (writer.next_sequence, writer.header.head) = (1, u32(i * 28))
-    writer.begin(writer.reserve(event([0; 28])))
+    write_unfinished(edit writer, event([0; 28]), 0)
   }
 
   (writer.header.head, writer.header.tail) = (1, 0)

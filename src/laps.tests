@@ -1,4 +1,4 @@
-import ./samples { empty_ring, event, ring_after, write_records }
+import ./samples { empty_ring, event, ring_after, write_records, write_unfinished }
 import ./writer { Writer }
 
 // The sequence numbers in each lap.
@@ -59,7 +59,7 @@ test "the lap count may wrap" {
 
 test "an old record that shows through an unfinished one isn't in the lap" {
   var writer = ring_after(25, capacity: 1000)
-  writer.begin(writer.reserve(event([0; 100])))
+  write_unfinished(edit writer, event([0; 100]), 0)
   expect writer.ring().survey().any(record => record.sequence == 1 and record.state is :committed)
   expect laps_of(writer) == [List.filled_by(22, i => u32(i + 4))]
 }

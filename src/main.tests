@@ -4,8 +4,8 @@ import tasks
 import server/scenarios { CommandResult, read_file, read_file_bytes, run_command, write_file }
 import ./layout { Header }
 import ./samples {
-  empty_ring, event, lose_records, net_ring, ring_after, send_part, write_events, write_message,
-  write_unfinished,
+  empty_ring, event, lose_records, net_ring, opened_then, ring_after, send_part, write_events,
+  write_message, write_unfinished,
 }
 import ./writer { Event, Writer }
 
@@ -63,13 +63,6 @@ fn with_byte(take image: List<u8>, at: Size, byte: u8) -> List<u8> {
 // The ring's image, in which the second letter of its name has become an a.
 fn misnamed(writer: Writer) -> List<u8> { with_byte(writer.image(), 17, 'a') }
 
-fn opened_and_sent() -> Writer {
-  var writer = net_ring()
-  write_message(edit writer, 516, "open")
-  writer.write(Event { thread: 2, micros: 2168, message: "send".bytes })
-  writer
-}
-
 test "a ring with a flipped bit in its name is read, with a warning" with scenarios {
   stdout = """
     ring 1 "nat" at 0x00000000, 256 bytes
@@ -85,7 +78,7 @@ test "a ring with a flipped bit in its name is read, with a warning" with scenar
 
     """
   with_tool(() => {
-    expect run_command("scan -", input: misnamed(opened_and_sent()))
+    expect run_command("scan -", input: misnamed(opened_then(2168, "send", thread: 2)))
       == CommandResult { exit_code: 1, stdout }
   })
 }
@@ -94,9 +87,7 @@ test "a summary warns of a damaged checksum, and a ring with two doubts counts o
     with scenarios {
   var writer = net_ring()
   write_message(edit writer, 516, "open")
-  slot = writer.reserve(Event { thread: 2, micros: 2168, message: "send".bytes })
-  writer.begin(slot)
-  writer.fill(slot, 2)
+  write_unfinished(edit writer, Event { thread: 2, micros: 2168, message: "send".bytes }, 2)
   stdout = """
     ring 1 "net" at 0x00000000, 256 bytes
     ? damaged header: the name and the size may be wrong
@@ -158,7 +149,7 @@ test "a size that's too large makes leftovers of the records before the wrap" wi
 
 test "a header is listed if its id is damaged, or if it has a record but an illegal capacity"
     with scenarios {
-  image = opened_and_sent().image()
+  image = opened_then(2168, "send", thread: 2).image()
   stdout = """
     ? not read: the ring header at 0x00000000 is damaged or cut off
 
@@ -348,7 +339,7 @@ test "the magic in a damaged name isn't ignored, but in a committed message it i
 test "a ring that has overwritten another's name is found, and warns before all else"
     with scenarios {
   var image = ring_after(20, capacity: 1000).image()
-  image[16..316].copy_from(misnamed(opened_and_sent()))
+  image[16..316].copy_from(misnamed(opened_then(2168, "send", thread: 2)))
   with_tool(() => {
     report = run_command("scan -", input: image).stdout
     expect report.contains("at 0x00000010, 256 bytes\n{warning}  lies inside ring 1\n")
@@ -416,18 +407,16 @@ test "a ring that has overwritten another's pointers is found" with scenarios {
 // Only a commit mark shows that these bytes are a message. They may be a ring that took its memory.
 test "a ring header in a message that isn't committed is reported" with scenarios {
   var writer = empty_ring(2048)
-  writer.header.head = each(0, 2024)
-  slot = writer.reserve(event(ring_after(1).image()))
-  writer.begin(slot)
-  writer.fill(slot, slot.event.message.size)
+  offset = each(0, 2024)
+  writer.header.head = u32(offset)
+  inner = ring_after(1).image()
+  write_unfinished(edit writer, event(inner), inner.size)
   state = each("UNFINISHED", "CORRUPT", "CUT OFF")
-  if state == "CORRUPT" {
-    writer.store(slot.offset + slot.bytes.size - 4, [2, 0, 0, 0])
-  }
+  if state == "CORRUPT" { writer.store(offset + 24 + inner.size, [2, 0, 0, 0]) }
 
-  if state == "CUT OFF" and slot.offset > 0 { return }  // The dump would end before the record.
+  if state == "CUT OFF" and offset > 0 { return }  // The dump would end before the record.
 
-  inner_at = 44 + (slot.offset + 24) % 2048
+  inner_at = 44 + (offset + 24) % 2048
   image = writer.image()
   with_tool(() => {
     size = if state == "CUT OFF" { inner_at + 300 } else { image.size }
@@ -489,14 +478,6 @@ test "a pile of headers is read only so deep, and the rest are listed" with scen
   })
 }
 
-fn opened_then(micros: Int, message: Str, name: [u8] = "net") -> Writer {
-  var writer = net_ring()
-  writer.header.name = name
-  write_message(edit writer, 516, "open")
-  write_message(edit writer, micros, message)
-  writer
-}
-
 test "--ring says if no ring has exactly that name" with scenarios {
   name = each("Net", "ne", "network", "", "-n", "longer than any ring name")
   stdout = """
@@ -526,9 +507,14 @@ test "--ring leaves out the undamaged rings of other names, and changes nothing 
   // The doubtful first ring quotes a header, and has the second inside it.
   var outer = empty_ring(1024)
   outer.write(event(net_ring().header.encode()))
-  outer.store(500, opened_and_sent().image())
+  outer.store(500, opened_then(2168, "send", thread: 2).image())
   outer.header.tail = 4
-  image = concat([outer.image(), "TRCRING1", misnamed(opened_and_sent()), net_ring().image()])
+  image = concat([
+    outer.image(),
+    "TRCRING1",
+    misnamed(opened_then(2168, "send", thread: 2)),
+    net_ring().image(),
+  ])
   with_tool(() => {
     command = each("scan -", "scan --summary -", "threads -")
     whole = run_command(command, input: image).stdout
@@ -552,7 +538,10 @@ test "a ring that --ring leaves out still decides the exit code" with scenarios 
   (tail, exit_code) = each((0, 0), (4, 1))
   other.header.tail = u32(tail)
   with_tool(() => {
-    result = run_command("scan --ring net -", input: other.image() + opened_and_sent().image())
+    result = run_command(
+      "scan --ring net -",
+      input: other.image() + opened_then(2168, "send", thread: 2).image(),
+    )
     expect result.exit_code == exit_code and result.stdout.starts_with("ring 2 \"net\"")
   })
 }
@@ -604,9 +593,7 @@ test "threads shows each thread's last three records, in the timeline's order" w
 fn corrupt_and_unfinished() -> Writer {
   var writer = net_ring(512)
   write_events(edit writer, [(1, 589, "open"), (2, 2155, "open"), (3, 2686, "open")])
-  slot = writer.reserve(Event { thread: 2, micros: 3343, message: "free all".bytes })
-  writer.begin(slot)
-  writer.fill(slot, 4)
+  write_unfinished(edit writer, Event { thread: 2, micros: 3343, message: "free all".bytes }, 4)
   write_events(edit writer, [
     (3, 4154, "read"),
     (1, 4725, "read"),
@@ -726,7 +713,7 @@ test "threads takes --last and --ring together" with scenarios {
 }
 
 test "a count or a thread that's out of range is an error that names its option" with scenarios {
-  image = opened_and_sent().image()
+  image = opened_then(2168, "send", thread: 2).image()
   with_tool(() => {
     for (option, valid, invalid) in [
       ("--last", ["1", "{Int.max_value()}"], ["0", "-1", "1.5", "x", "''"]),

@@ -1,4 +1,4 @@
-import ./samples { empty_ring, event, ring_after, write_records }
+import ./samples { empty_ring, event, ring_after, write_records, write_unfinished }
 import ./writer { Writer }
 
 // The sequence numbers in each reading.
@@ -104,7 +104,7 @@ test "an undamaged ring has no tie, even if an old record shows through and ends
   writer.restart(0xb)
   for lap in 0..2 {
     for size in [12, 12, 12, 16] { writer.write(event(List.filled(size, u8('b')))) }
-    writer.begin(writer.reserve(event([0; 32])))
+    write_unfinished(edit writer, event([0; 32]), 0)
     if lap == 1 { writer.restart(0xc) }
     writer.write(event("last".bytes))
   }
@@ -189,7 +189,7 @@ test "a ring isn't undamaged if the tail has given up more than any record could
 test "a session isn't in a hole of the one that it follows, though that shows on both sides" {
   var writer = ring_after(10, capacity: 400)
   writer.restart(0xb)
-  writer.begin(writer.reserve(event([0; 72])))
+  write_unfinished(edit writer, event([0; 72]), 0)
   write_records(edit writer, 1)
   (writer.header.head, writer.header.tail) = (0xffff_ffff, 0xffff_ffff)
   expect readings_of(writer) == [[0, 1]] and leftovers_of(writer) == [1, 4, 5, 6, 7, 8, 9]

@@ -1,6 +1,6 @@
 import ./samples {
   empty_ring, event, lose_records, net_ring, ring_after, send_part, write_events, write_message,
-  write_records,
+  write_records, write_unfinished,
 }
 import ./writer { Event, Writer }
 
@@ -38,9 +38,7 @@ test "an empty ring, and one whose records are all gone" {
 
 fn damaged_ring() -> Writer {
   var writer = ring_after(5)
-  slot = writer.reserve(event("open".bytes))
-  writer.begin(slot)
-  writer.fill(slot, 2)
+  write_unfinished(edit writer, event("open".bytes), 2)
   writer.store(40, [0xff; 80])
   writer.area[120 + 24] = 'M'
   writer.header.tail = 164
@@ -200,7 +198,7 @@ fn old_session_showing() -> Writer {
   var writer = net_ring()
   write_message(edit writer, 1054, "from".pad_end(36, '.'))
   writer.restart(0xb)
-  for _ in 0..4 { writer.begin(writer.reserve(event([0; 28]))) }
+  for _ in 0..4 { write_unfinished(edit writer, event([0; 28]), 0) }
   write_message(edit writer, 6191, "poll")
   for i, micros in [6778, 8242, 9072] { send_part(edit writer, micros, i + 2) }
   writer
@@ -268,7 +266,7 @@ test "a timeline isn't disputed if one of its records has its bytes to itself" {
   writer.store(124, [0x0d, 0x07, 'b', 0])  // This replaces the commit mark of old3, which shows.
   writer.restart(0xb)
   write_message(edit writer, 636, "open")
-  writer.begin(writer.reserve(Event { thread: 2, micros: 1372, message: [0; 36] }))
+  write_unfinished(edit writer, Event { thread: 2, micros: 1372, message: [0; 36] }, 0)
   (writer.header.head, writer.header.tail) = (0x7f7f_7f7f, 0x7f7f_7f7f)
   raw = `old3\x0d\x07b\x002+\x1eT \x00\x01\x00\x0a\x00\x00\x00\x04\x00\x00\x00`
     + `\x0a\x10\x00\x00\x00\x00\x00\x00old4`

@@ -36,6 +36,13 @@ pub fn write_events(edit ring: Writer, events: [(u16, Int, Str)]) {
   }
 }
 
+pub fn opened_then(micros: Int, message: Str, name: [u8] = "net", thread: u16 = 1) -> Writer {
+  var ring = net_ring()
+  ring.header.name = name
+  write_events(edit ring, [(1, 516, "open"), (thread, micros, message)])
+  ring
+}
+
 // Stops the thread after the first `size` bytes of its message.
 pub fn write_unfinished(edit ring: Writer, unfinished: Event, size: Size) {
   slot = ring.reserve(unfinished)
@@ -51,4 +58,17 @@ pub fn lose_records(edit ring: Writer, count: Size) {
 // Writes a record of 64 bytes, the largest that a ring of 256 can have.
 pub fn send_part(edit ring: Writer, micros: Int, number: Int) {
   write_message(edit ring, micros, "send part {number}".pad_end(36, '.'))
+}
+
+// Each session has one record, none follows another, and both pointers are lost.
+pub fn tie_of_sessions(count: Size, thread: u16) -> Writer {
+  var ring = empty_ring(count * 28)
+  for session in 0..count {
+    ring.restart(u32(session))
+    ring.next_sequence = 1
+    ring.write(Event { thread, micros: 0, message: [] })
+  }
+
+  (ring.header.head, ring.header.tail) = (1, 1)
+  ring
 }

@@ -3,7 +3,7 @@
 import ./records { Ring }
 import ./recovery
 import ./report { Detail, Selection }
-import ./samples { empty_ring }
+import ./samples { empty_ring, tie_of_sessions }
 import ./writer { Event, Writer }
 
 // A record's line, and how many records the timeline had lost before it.
@@ -187,14 +187,7 @@ test "the reports match the models, and a ring is doubtful just if scan says so"
 
 // A table of all 65,536 threads for each reading would run out of time.
 test "a tie of 30,000 readings has a block for each" {
-  var writer = empty_ring(30_000 * 28)
-  for session in 0..30_000 {
-    writer.restart(u32(session))
-    writer.next_sequence = 1
-    writer.write(Event { thread: 65535, micros: 0, message: [] })
-  }
-
-  (writer.header.head, writer.header.tail) = (1, 1)
+  writer = tie_of_sessions(30_000, thread: 65535)
   (lines, _) = report_on(writer.ring(), :threads(Selection { last: 3 }))
   expect lines.count(line => line.starts_with("  thread 65535: 1 committed")) == 30_000
 }
