@@ -1,7 +1,7 @@
 // Rings that no writer would make. Random damage can't produce a valid mark, so these are forged.
 import ./records { Record, Ring }
 import ./recovery
-import ./report
+import ./report { report_on }
 import ./samples { empty_ring, event, tie_of_sessions, write_unfinished }
 import ./writer { Writer }
 
@@ -19,12 +19,6 @@ fn forge(edit writer: Writer, forgery: Forgery) {
   if forgery.is_committed { writer.commit(slot) }
 }
 
-fn report_lines(ring: Ring) -> List<Text> {
-  var text = List<u8>()
-  _ = report.write_ring(ring, recovery.recover(ring), :full, piece => text.extend(piece))
-  text.utf8_lossy().lines().map(line => "{line}")
-}
-
 test "every record is in the report, and none looks complete unless it's committed" (
   forgeries: List<Forgery>,
   head: u8,
@@ -37,9 +31,9 @@ test "every record is in the report, and none looks complete unless it's committ
   size = cut_at.map(at => Int(at)) else 256
   ring = Ring { header: writer.header, area: writer.area[..size] }
 
-  lines = report_lines(ring)
+  report = report_on(ring)
   for record in ring.survey() {
-    mentions = lines.filter(line => line.contains("   0x{record.offset.hex(8)}  #"))
+    mentions = report.lines().filter(line => line.contains("   0x{record.offset.hex(8)}  #"))
     expect not mentions.is_empty()
     for line in mentions {
       expect line.contains("raw bytes") == (record.state is not :committed)
@@ -57,7 +51,8 @@ fn is_overlapped(record: Record, all: [Record]) -> Bool {
 }
 
 fn expect_shown_or_disputed_once(ring: Ring, session: u32) {
-  lines = report_lines(ring).filter(line => line.contains("session {session.hex(8)}"))
+  report = report_on(ring)
+  lines = report.lines().filter(line => line.contains("session {session.hex(8)}"))
   is_shown = lines.any(line => line.starts_with("  start: "))
   expect lines.count(line => line.starts_with("? disputed: ")) == if is_shown { 0 } else { 1 }
 }
@@ -135,7 +130,7 @@ test "sessions' numbers are random, so they decide nothing" (
 // Comparing every session with every other would run out of time.
 test "a ring in which each of 30,000 sessions is a rival" {
   writer = tie_of_sessions(30_000, thread: 3)
-  expect report_lines(writer.ring())[0].contains("supports 30000 starting points equally")
+  expect report_on(writer.ring()).cut('\n').0.contains("supports 30000 starting points equally")
 }
 
 // So would comparing every record with every other.

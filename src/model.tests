@@ -4,7 +4,7 @@ import random { Rng }
 import ./pointers
 import ./records { Record, Ring, State }
 import ./recovery { recover }
-import ./report
+import ./report { report_on }
 import ./samples { empty_ring }
 import ./undamaged { Account }
 import ./writer { Event, Slot, Writer }
@@ -265,10 +265,7 @@ fn expect_all_found(writer: Writer, held: [Written]) {
 
 // The current session may lose to another, but the reader of the report has to hear of it.
 fn expect_shown_or_disputed(writer: Writer, session: u32) {
-  var text = List<u8>()
-  ring = writer.ring()
-  _ = report.write_ring(ring, recover(ring), :summary, piece => text.extend(piece))
-  expect text.split('\n').any(line => {
+  expect report_on(writer.ring(), :summary).lines().any(line => {
     (line.starts_with("  start: ") or line.starts_with("? disputed: "))
       and line.contains("session {session.hex(8)}")
   })
@@ -496,9 +493,7 @@ test "whatever befalls the records, a correct pointer is confirmed, or its line 
   for harm in harms {
     damage(edit writer, load, harm)
     ring = Ring { header: writer.header, area: writer.area[..writer.area.size - Int(cut else 0)] }
-    var text = List<u8>()
-    _ = report.write_ring(ring, recover(ring), :summary, piece => text.extend(piece))
-    for line in text.split('\n') {
+    for line in report_on(ring, :summary).lines() {
       if not line.starts_with("? tail ") and not line.starts_with("? head ") { continue }
       expect line.ends_with(" lost") and not line.contains(": wrong")
     }

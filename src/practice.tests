@@ -1,6 +1,6 @@
 import ./records { Ring }
 import ./recovery
-import ./report
+import ./report { report_on }
 
 type Words = Int where 64 <= it <= 600
 
@@ -10,11 +10,8 @@ fn solve(example: Example) -> (Set<Start>, Text) {
   ring = Ring { header, area: example.image[layout.header_size..] }
   found = recovery.recover(ring)
   firsts = found.readings.map(reading => found.records[reading.from])
-
-  var text = List<u8>()
-  _ = report.write_ring(ring, found, :summary, piece => text.extend(piece))
   starts = Set.of(firsts.map(first => Start { session: first.session, sequence: first.sequence }))
-  (starts, text.utf8_lossy())
+  (starts, report_on(ring, :summary))
 }
 
 // What the report has to say about each kind of damage.

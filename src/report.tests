@@ -4,12 +4,18 @@ import ./samples {
 }
 import ./writer { Event, Writer }
 
-fn report_on(ring: Ring, detail: Detail = :full) -> Text {
+// The report on a ring, without its last newline, and whether the ring is doubtful.
+pub fn collect(ring: Ring, detail: Detail) -> (Text, Bool) {
   var bytes = List<u8>()
   is_doubtful = write_ring(ring, recovery.recover(ring), detail, piece => bytes.extend(piece))
   text = bytes.into_text() else panic("a report is text")
+  (text.trim_suffix("\n"), is_doubtful)
+}
+
+pub fn report_on(ring: Ring, detail: Detail = :full) -> Text {
+  (text, is_doubtful) = collect(ring, detail)
   expect is_doubtful == text.lines().any(line => line.starts_with("?"))
-  text.trim_suffix("\n")
+  text
 }
 
 test "an undamaged ring" {
