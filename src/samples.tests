@@ -72,3 +72,13 @@ pub fn tie_of_sessions(count: Size, thread: u16) -> Writer {
   (ring.header.head, ring.header.tail) = (1, 1)
   ring
 }
+
+pub fn zeros(size: Size) -> List<u8> { List.filled(size, u8(0)) }
+
+pub fn with_byte(take image: List<u8>, at: Size, byte: u8) -> List<u8> {
+  image[at] = byte
+  image
+}
+
+// The ring's image, in which the second letter of its name has become an a.
+pub fn misnamed(writer: Writer) -> List<u8> { with_byte(writer.image(), 17, 'a') }
