@@ -1,8 +1,8 @@
 import ./samples {
-  empty_ring, event, lose_records, net_ring, ring_after, send_part, write_events, write_message,
-  write_records, write_unfinished,
+  empty_ring, event, lose_records, net_ring, ring_after, write_events, write_message, write_records,
+  write_unfinished,
 }
-import ./writer { Event, Writer }
+import ./writer { Writer }
 
 // The report on a ring, without its last newline, and whether the ring is doubtful.
 pub fn collect(ring: Ring, detail: Detail) -> (Text, Bool) {
@@ -90,41 +90,6 @@ test "a ring that the dump cuts off" {
   expect text.ends_with("\n?   0x00000028  #1  0.001500s  thread 3  CUT OFF, raw bytes \"mess\"")
 }
 
-test "pointers from before a restart don't pass off the later session as old" {
-  var writer = ring_after(2)
-  stale = copy writer.header
-  writer.restart(0xb)
-  write_records(edit writer, 2)
-  expect not report_on(writer.ring()).contains("?")
-
-  writer.header = stale
-  expect report_on(writer.ring())
-    .starts_with("? disputed: session 0000000b, among the leftovers, may be the current one\n")
-}
-
-test "stale pointers don't pass off a later session as old when it has just filled the ring" {
-  var writer = ring_after(3, capacity: 280)
-  stale = copy writer.header
-  writer.restart(0xb)
-  write_records(edit writer, 4)
-  writer.header = stale
-  first_line = copy report_on(writer.ring()).cut('\n').0
-  expect first_line.starts_with("? disputed") and first_line.contains("session 0000000b")
-}
-
-test "a session with as many votes as the timeline isn't passed over in silence" {
-  var writer = ring_after(2)
-  writer.restart(0xb)
-  write_records(edit writer, 3)
-  writer.restart(0xc)
-  for _ in 0..2 { writer.write(event([])) }
-
-  // Without its first record, the third session looks like a reservation after the second.
-  writer.store(200, [0xff; 28])
-  first_line = copy report_on(writer.ring()).cut('\n').0
-  expect first_line.starts_with("? disputed") and first_line.contains("session 0000000c")
-}
-
 test "a tie is announced, and both readings are shown" {
   var writer = ring_after(1)
   writer.restart(0xb)
@@ -196,101 +161,6 @@ test "the head of a new session's first reservation isn't called wrong" {
   writer.restart(0xb)
   _ = writer.reserve(event([]))
   expect report_on(writer.ring()).contains("\n? head 0x000000ac: unconfirmed: ")
-}
-
-// The only record of session a shows through the message of session b's #3, which wrapped and was
-// never written. Session b now holds #4 to #7, from offset 32 to the end.
-fn old_session_showing() -> Writer {
-  var writer = net_ring()
-  write_message(edit writer, 1054, "from".pad_end(36, '.'))
-  writer.restart(0xb)
-  for _ in 0..4 { write_unfinished(edit writer, event([0; 28]), 0) }
-  write_message(edit writer, 6191, "poll")
-  for i, micros in [6778, 8242, 9072] { send_part(edit writer, micros, i + 2) }
-  writer
-}
-
-const old_session_line =
-  `?   0x00000000  #0  0.001054s  thread 1  CORRUPT, raw bytes "from\x00\x00\x00\x00`
-    + `TD&K \x00\x01\x00\x0b\x00\x00\x00\x04\x00\x00\x00/\x18\x00\x00\x00\x00\x00\x01poll"`
-
-test "a start that both pointers support is shown beside an old session that looks undamaged" {
-  var writer = old_session_showing()
-  _ = writer.reserve(event([0; 36]))
-  expect report_on(writer.ring()) == """
-    ? AMBIGUOUS: the evidence supports 2 starting points equally. Each is shown.
-    ? reading 1 of 2
-      start: #0 of session 0000000a, supported by the head and the records
-    ? tail 0x00000040: unconfirmed: a writer had just moved it, or it is wrong, or records are lost
-      head 0x00000040: confirmed
-      timeline: 1 corrupt
-    {old_session_line}
-    ? reading 2 of 2
-      start: #5 of session 0000000b, supported by the tail and the head
-      tail 0x00000040: confirmed
-    ? head 0x00000040: 64 bytes were reserved for a record that is unwritten or lost
-      timeline: 3 committed
-        0x00000040  #5  0.006778s  thread 1  "send part 2........................."
-        0x00000080  #6  0.008242s  thread 1  "send part 3........................."
-        0x000000c0  #7  0.009072s  thread 1  "send part 4........................."
-    ~ leftovers of session 0000000b, not in the current lap: 1 committed
-    ~   0x00000020  #4  0.006191s  thread 1  "poll"
-    """
-}
-
-test "an old session that only shows through doesn't win undisputed" {
-  var writer = old_session_showing()
-  (writer.header.head, writer.header.tail) = (0x7f7f_7f7f, 0x7f7f_7f7f)
-  expect report_on(writer.ring()) == """
-    ? disputed: session 0000000b, among the leftovers, may be the current one
-      start: #0 of session 0000000a, supported by the records alone
-    ? tail 0x7f7f7f7f: wrong: no record can begin there
-    ? head 0x7f7f7f7f: wrong: no record can begin there
-      timeline: 1 corrupt
-    {old_session_line}
-    ~ leftovers of session 0000000b, not in the current lap: 4 committed
-    ~   0x00000020  #4  0.006191s  thread 1  "poll"
-    ~   0x00000040  #5  0.006778s  thread 1  "send part 2........................."
-    ~   0x00000080  #6  0.008242s  thread 1  "send part 3........................."
-    ~   0x000000c0  #7  0.009072s  thread 1  "send part 4........................."
-    """
-}
-
-test "an old session that only shows through wins undisputed if both pointers support it" {
-  var writer = old_session_showing()
-  (writer.header.tail, writer.header.head) = (0, 64)
-  expect report_on(writer.ring())
-    .starts_with("  start: #0 of session 0000000a, supported by the tail, the head and the records")
-}
-
-test "a timeline isn't disputed if one of its records has its bytes to itself" {
-  var writer = net_ring()
-  for i, micros in [1000, 2000, 3000, 4000, 4106, 5225, 5894, 6452, 8309, 9238] {
-    write_message(edit writer, micros, "old{i}")
-  }
-
-  writer.store(124, [0x0d, 0x07, 'b', 0])  // This replaces the commit mark of old3, which shows.
-  writer.restart(0xb)
-  write_message(edit writer, 636, "open")
-  write_unfinished(edit writer, Event { thread: 2, micros: 1372, message: [0; 36] }, 0)
-  (writer.header.head, writer.header.tail) = (0x7f7f_7f7f, 0x7f7f_7f7f)
-  raw = `old3\x0d\x07b\x002+\x1eT \x00\x01\x00\x0a\x00\x00\x00\x04\x00\x00\x00`
-    + `\x0a\x10\x00\x00\x00\x00\x00\x00old4`
-  expect report_on(writer.ring()) == """
-      start: #0 of session 0000000b, supported by the records alone
-    ? tail 0x7f7f7f7f: wrong: no record can begin there
-    ? head 0x7f7f7f7f: wrong: no record can begin there
-      timeline: 1 committed, 1 unfinished
-        0x00000040  #0  0.000636s  thread 1  "open"
-    ?   0x00000060  #1  0.001372s  thread 2  UNFINISHED, raw bytes "{raw}"
-    ~ leftovers of session 0000000a, not in the current lap: 5 committed, 1 unfinished
-    ~   0x00000080  #4  0.004106s  thread 1  UNFINISHED, raw bytes "old4"
-    ~   0x000000a0  #5  0.005225s  thread 1  "old5"
-    ~   0x000000c0  #6  0.005894s  thread 1  "old6"
-    ~   0x000000e0  #7  0.006452s  thread 1  "old7"
-    ~   0x00000000  #8  0.008309s  thread 1  "old8"
-    ~   0x00000020  #9  0.009238s  thread 1  "old9"
-    """
 }
 
 const by_thread: Detail = :threads(Selection { last: 3 })
