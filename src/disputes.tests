@@ -43,6 +43,39 @@ test "a session with as many votes as the timeline isn't passed over in silence"
   expect first_line.starts_with("? disputed") and first_line.contains("session 0000000c")
 }
 
+test "if each session seems to follow the other, the one that loses is disputed" with scenarios {
+  var writer = net_ring()
+  write_events(edit writer, [(1, 616, "boot"), (1, 1376, "open"), (1, 3123, "read")])
+  write_message(edit writer, 4100, "shut")
+  writer.restart(0xb)
+  write_events(edit writer, [(1, 1059, "boot"), (1, 2088, "lock"), (1, 2886, "wait")])
+  write_message(edit writer, 3679, "oops")
+  writer.header.tail = 1
+  stdout = """
+    ring 1 "net" at 0x00000000, 256 bytes
+    ? disputed: session 0000000a, among the leftovers, may be the current one
+      start: #0 of session 0000000b, supported by the head alone
+    ? tail 0x00000001: wrong: no record can begin there
+      head 0x00000000: confirmed
+      timeline: 4 committed
+        0x00000080  #0  0.001059s  thread 1  "boot"
+        0x000000a0  #1  0.002088s  thread 1  "lock"
+        0x000000c0  #2  0.002886s  thread 1  "wait"
+        0x000000e0  #3  0.003679s  thread 1  "oops"
+    ~ leftovers of session 0000000a, not in the current lap: 4 committed
+    ~   0x00000000  #0  0.000616s  thread 1  "boot"
+    ~   0x00000020  #1  0.001376s  thread 1  "open"
+    ~   0x00000040  #2  0.003123s  thread 1  "read"
+    ~   0x00000060  #3  0.004100s  thread 1  "shut"
+
+    300 bytes scanned: 1 ring, 1 with doubtful parts, 0 more not read
+
+    """
+  with_tool(() => {
+    expect run_command("scan -", input: writer.image()) == CommandResult { exit_code: 1, stdout }
+  })
+}
+
 test "a session isn't passed over because the dump's first part is from before it" with scenarios {
   var writer = net_ring(512)
   write_events(edit writer, [(1, 545, "boot"), (1, 1124, "idle")])

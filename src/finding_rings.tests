@@ -1,7 +1,12 @@
 // Tests finding the rings in a dump, even where one lies inside another or is quoted by it.
-import server/scenarios { run_command, write_file }
+import server/scenarios { CommandResult, run_command, write_file }
+import ./layout { Header }
 import ./main { with_tool }
-import ./samples { empty_ring, event, ring_after, write_unfinished, zeros }
+import ./samples {
+  empty_ring, event, net_ring, opened_then, ring_after, write_events, write_message,
+  write_unfinished, zeros,
+}
+import ./writer { Writer }
 
 test "a ring is found when its header straddles two reads" with scenarios {
   with_tool(() => {
@@ -20,6 +25,26 @@ test "a dump that ends anywhere inside a ring is doubtful" with scenarios {
       result = run_command("scan -", input: image[..size])
       expect result.exit_code == 1 and result.stdout.contains("{size} bytes scanned")
     }
+  })
+}
+
+test "a ring that the dump cuts off is read as far as it goes" with scenarios {
+  image = opened_then(1130, "send part 1", thread: 2).image()
+  stdout = """
+    ring 1 "net" at 0x00000000, 256 bytes
+    ? cut off: the dump ends after 60 of the ring's bytes
+      start: #0 of session 0000000a, supported by the tail, the head and the records
+      tail 0x00000000: confirmed
+      head 0x00000048: confirmed
+      timeline: 1 committed, 1 cut off
+        0x00000000  #0  0.000516s  thread 1  "open"
+    ?   0x00000020  #1  0.001130s  thread 2  CUT OFF, raw bytes "send"
+
+    104 bytes scanned: 1 ring, 1 with doubtful parts, 0 more not read
+
+    """
+  with_tool(() => {
+    expect run_command("scan -", input: image[..104]) == CommandResult { exit_code: 1, stdout }
   })
 }
 
@@ -100,6 +125,37 @@ test "a ring in the memory of an earlier one is found, and so are both rings' re
   })
 }
 
+test "a ring in another's free space is no doubt, and a quoted magic gets no line" with scenarios {
+  var outer = Writer(Header { id: 6, capacity: 1024, name: "net".bytes }, 0xa)
+  var inner = Writer(Header { id: 2, capacity: 256, name: "db".bytes }, 0xa)
+  write_events(edit outer, [(1, 636, "saw TRCRING1"), (2, 2104, "say \"a\\b\"\n")])
+  write_message(edit inner, 529, "open")
+  outer.store(256, inner.image())
+  stdout = """
+    ring 1 "net" at 0x00000000, 1024 bytes
+      start: #0 of session 0000000a, supported by the tail, the head and the records
+      tail 0x00000000: confirmed
+      head 0x00000050: confirmed
+      timeline: 2 committed
+        0x00000000  #0  0.000636s  thread 1  "saw TRCRING1"
+        0x00000028  #1  0.002104s  thread 2  "say \\x22a\\x5cb\\x22\\x0a"
+
+    ring 2 "db" at 0x0000012c, 256 bytes
+      lies inside ring 1
+      start: #0 of session 0000000a, supported by the tail, the head and the records
+      tail 0x00000000: confirmed
+      head 0x00000020: confirmed
+      timeline: 1 committed
+        0x00000000  #0  0.000529s  thread 1  "open"
+
+    1068 bytes scanned: 2 rings, 0 with doubtful parts, 0 more not read
+
+    """
+  with_tool(() => {
+    expect run_command("scan -", input: outer.image()) == CommandResult { stdout }
+  })
+}
+
 test "a ring that begins just where another ends isn't inside it" with scenarios {
   with_tool(() => {
     result = run_command("scan -", input: ring_after(1).image() + ring_after(2).image())
@@ -121,5 +177,21 @@ test "a pile of headers is read only so deep, and the rest are listed" with scen
     report = run_command("scan -", input: pile).stdout
     expect report.count("lies inside 16 other rings") == 4 and report.contains("message 0000")
     expect report.ends_with("17 rings, 0 with doubtful parts, 4 more not read\n")
+  })
+}
+
+test "each ring of a pile names the innermost that it lies inside" with scenarios {
+  pile = net_ring(1024).header.encode().repeat(17) + zeros(1024)
+  var stdout = ""
+  for i in 0..16 {
+    stdout.add("ring {i + 1} \"net\" at 0x{(i * 44).hex(8)}, 1024 bytes\n")
+    if i > 0 { stdout.add("  lies inside ring {i}\n") }
+    stdout.add("  tail 0x00000000: confirmed\n  head 0x00000000: confirmed\n  no records\n\n")
+  }
+
+  stdout.add("? not read: the ring header at 0x000002c0 lies inside 16 other rings\n\n")
+  stdout.add("1772 bytes scanned: 16 rings, 0 with doubtful parts, 1 more not read\n")
+  with_tool(() => {
+    expect run_command("scan -", input: pile) == CommandResult { exit_code: 1, stdout }
   })
 }

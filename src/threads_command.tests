@@ -1,7 +1,9 @@
 // Tests the threads command, with its options --last and --thread.
 import server/scenarios { CommandResult, run_command, write_file }
 import ./main { with_tool }
-import ./samples { lose_records, misnamed, net_ring, opened_then, write_events, write_unfinished }
+import ./samples {
+  lose_records, misnamed, net_ring, opened_then, write_events, write_message, write_unfinished,
+}
 import ./writer { Event, Writer }
 
 test "threads shows each thread's last three records, in the timeline's order" with scenarios {
@@ -94,6 +96,30 @@ test "a ring is still doubtful if --thread leaves out all of its doubts" with sc
     result = run_command("threads --thread 3 -", input: corrupt_and_unfinished().image())
     expect result.exit_code == 1 and not result.stdout.contains("?")
     expect result.stdout.ends_with("1 ring, 1 with doubtful parts, 0 more not read\n")
+  })
+}
+
+test "only the counts and the exit code show another thread's unfinished record" with scenarios {
+  var writer = net_ring()
+  write_message(edit writer, 516, "open")
+  write_unfinished(edit writer, Event { thread: 2, micros: 2109, message: "lock".bytes }, 0)
+  write_message(edit writer, 3116, "send")
+  stdout = """
+    ring 1 "net" at 0x00000000, 256 bytes
+      start: #0 of session 0000000a, supported by the tail, the head and the records
+      tail 0x00000000: confirmed
+      head 0x00000060: confirmed
+      timeline: 2 committed, 1 unfinished
+      thread 1: 2 committed, silent for 0.000000s
+        0x00000000  #0  0.000516s  thread 1  "open"
+        0x00000040  #2  0.003116s  thread 1  "send"
+
+    300 bytes scanned: 1 ring, 1 with doubtful parts, 0 more not read
+
+    """
+  with_tool(() => {
+    expect run_command("threads --thread 1 -", input: writer.image())
+      == CommandResult { exit_code: 1, stdout }
   })
 }
 
