@@ -2,11 +2,12 @@
 // pointer by chance, and mustn't be put to a vote against a reading that accounts for the ring.
 must only panic explicitly
 
-import ./laps { Lap, distance, end_of }
+import ./laps { Lap }
 import ./layout { Header }
 import ./marks
 import ./records { Record }
 import ./recovery { Reading }
+import ./reservations { is_restarting, reserved_after }
 
 // Whether the pointers are at the two ends of a whole lap, and the tail is at no other record.
 pub spec fn is_at_rest(header: Header, ordered: [Record], lap: Lap) -> Bool {
@@ -42,7 +43,9 @@ pub fn fitting_readings(
   // A head at the end of what may be the newest session needs no reservation to explain it.
   var is_head_taken = false
   for i, lap in last_laps {
-    if not is_followed[i] and reserved_after(header, ordered, lap) == 0 { is_head_taken = true }
+    if not is_followed[i] and reserved_after(header, ordered[lap.to - 1]) == 0 {
+      is_head_taken = true
+    }
   }
 
   var discarded = Set<Int>()
@@ -52,7 +55,7 @@ pub fn fitting_readings(
         and recovery.are_candidates(header, ordered, last_laps, all))
     }
 
-    reserved = reserved_after(header, ordered, lap) else continue
+    reserved = reserved_after(header, ordered[lap.to - 1]) else continue
     if not is_whole(header, ordered, lap, reserved) { continue }
     is_contested = reserved > 0 and is_head_taken
     if is_followed[i] and is_contested { continue }
@@ -64,14 +67,16 @@ pub fn fitting_readings(
   all.filter(reading => discarded.has(reading.from))
 }
 
-// Whether the pointers are as a new session's first write would leave them after this lap. It moves
-// the tail to the lap's end, and then reserves.
+// Whether a new session's first write may just have discarded this lap. That can make it a timeline
+// without a vote, so the pointers aren't enough, as they are in `check_tail`. It has to be whole
+// too.
 pub fn looks_discarded(header: Header, ordered: [Record], lap: Lap) -> Bool {
   proved require lap.to <= ordered.size
 
-  reserved = reserved_after(header, ordered, lap) else return false
-  is_whole(header, ordered, lap, reserved)
-    and header.tail == end_of(ordered[lap.to - 1], header.capacity)
+  newest = ordered[lap.to - 1]
+  is_restarting(header, newest)
+    and reserved_after(header, newest) is some(reserved)
+    and is_whole(header, ordered, lap, reserved)
 }
 
 pub fn discarded_laps(header: Header, ordered: [Record], last_laps: [Lap]) -> List<Lap> {
@@ -86,17 +91,6 @@ pub fn discarded_laps(header: Header, ordered: [Record], last_laps: [Lap]) -> Li
 fn both_pointers_fit(all: [Reading], lap: Lap) -> Reading? {
   if not all.any(reading => reading.to == lap.to and reading.votes.tail) { return none }
   all.first_where(reading => reading.to == lap.to and reading.votes.head)
-}
-
-// The bytes from a lap's end to the head, if that's none at all or the size of one record.
-fn reserved_after(header: Header, ordered: [Record], lap: Lap) -> Size? {
-  proved require lap.to <= ordered.size
-
-  capacity = header.capacity
-  if not recovery.is_position(header.head, capacity) { return none }
-  size = distance(end_of(ordered[lap.to - 1], capacity), header.head, capacity)
-  is_record_size = records.min_length <= size <= records.largest_size(capacity)
-  if size == 0 or is_record_size { size } else { none }
 }
 
 // A writer only gives up a record to make room. So the current lap goes back to its session's first

@@ -5,7 +5,8 @@ import ./laps { distance, end_of }
 import ./layout { Capacity, Header }
 import ./marks
 import ./records { Record }
-import ./recovery { Votes, is_position, released_count }
+import ./recovery { Votes }
+import ./reservations { is_position, is_restarting, released_count, reserved_after }
 
 // The numbers are sequence numbers, apart from that of `reserving`, which is in bytes.
 pub type Verdict =
@@ -29,10 +30,9 @@ pub fn check_tail(header: Header, timeline: [Record], votes: Votes) -> Verdict {
 
   if votes.tail { return :confirmed }
 
-  // A new session's first write moves the tail to the end of the last one.
-  end = end_of(timeline[timeline.size - 1], header.capacity)
-  is_restarting = header.tail == end and (header.head == end or is_past_a_record(header, end))
-  if is_restarting or released_count(header, timeline) is not none { return :may_be_moving }
+  // This only excuses the tail, and chooses no timeline. So it holds even if the lap isn't whole.
+  if is_restarting(header, timeline[timeline.size - 1]) { return :may_be_moving }
+  if released_count(header, timeline) is not none { return :may_be_moving }
   locate(header.tail, timeline, header.capacity)
 }
 
@@ -42,23 +42,16 @@ pub fn check_head(header: Header, timeline: [Record], votes: Votes) -> Verdict {
   proved require not votes.head or header.head < header.capacity
   claim if is_legal(header.head, header.capacity) { result is not :impossible }
 
-  end = end_of(timeline[timeline.size - 1], header.capacity)
+  newest = timeline[timeline.size - 1]
+  end = end_of(newest, header.capacity)
   if header.head == end { return :confirmed }
   if votes.head {
     return :reserving(distance(end, header.head, header.capacity))
   }
 
-  if is_past_a_record(header, end) { return :may_be_moving }
+  // A reservation that the tail doesn't agree with gets no vote, but it may be a new session's.
+  if reserved_after(header, newest) is not none { return :may_be_moving }
   locate(header.head, timeline, header.capacity)
-}
-
-// Whether one record could fill the space from `end` to the head.
-fn is_past_a_record(header: Header, end: Int) -> Bool {
-  proved require 0 <= end < header.capacity
-
-  if not is_position(header.head, header.capacity) { return false }
-  size = distance(end, header.head, header.capacity)
-  records.min_length <= size <= records.largest_size(header.capacity)
 }
 
 // Both pointers of a ring that was never written to are 0.

@@ -5,11 +5,12 @@ must only panic explicitly
 
 import bitset { BitSet }
 import ./frozen
-import ./laps { Lap, distance, end_of }
+import ./laps { Lap, distance }
 import ./layout { Capacity, Header }
 import ./marks
 import ./overlaps
 import ./records { Record, Ring }
+import ./reservations { head_supports, released_count }
 import ./undamaged
 
 pub data Votes { tail: Bool, head: Bool, records: Bool }
@@ -610,43 +611,6 @@ fn candidates(header: Header, ordered: [Record], last_laps: [Lap]) -> List<Readi
   }
 
   readings
-}
-
-// How many of a lap's records the tail has passed, if a writer could have moved it there to make
-// room for one more record. A tail that's further on than that can only be wrong.
-pub fn released_count(header: Header, lap: [Record]) -> Size? {
-  proved require marks.all_fit(lap, header.capacity)
-
-  count = try lap.find_where(record => record.offset == header.tail)
-  if count == 0 { return none }
-  room = room_before(lap, count - 1, header.capacity)
-  if room < records.largest_size(header.capacity) { count } else { none }
-}
-
-// The bytes from the end of a lap's newest record to the start of the one at `index`.
-fn room_before(lap: [Record], index: Size, capacity: Capacity) -> Int {
-  proved require index < lap.size and lap[index].offset < capacity
-
-  distance(end_of(lap[lap.size - 1], capacity), lap[index].offset, capacity)
-}
-
-// Whether the head is where a writer would have left it, if `start` is the oldest record it holds.
-fn head_supports(header: Header, lap: [Record], start: Size) -> Bool {
-  proved require start < lap.size and marks.all_fit(lap, header.capacity)
-
-  if not is_position(header.head, header.capacity) { return false }
-  reserved = distance(end_of(lap[lap.size - 1], header.capacity), header.head, header.capacity)
-  if reserved == 0 { return start == 0 }
-
-  // A writer reserves one record's space at a time, and first moves the tail just clear of it.
-  records.min_length <= reserved <= records.largest_size(header.capacity)
-    and header.tail == lap[start].offset
-    and reserved <= room_before(lap, start, header.capacity)
-    and (start == 0 or room_before(lap, start - 1, header.capacity) < reserved)
-}
-
-pub fn is_position(pointer: u32, capacity: Capacity) -> Bool {
-  pointer < capacity and pointer % 4 == 0
 }
 
 // For each lap, whether the records alone allow it to be the current one. They don't if another
