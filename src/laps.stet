@@ -47,6 +47,16 @@ fn is_within_a_lap(older: Record, newer: Record) -> Bool {
   newer.lap -% older.lap == if older.offset < newer.offset { 0 } else { 1 }
 }
 
+// The bytes between two records, if they can be neighbors in one lap. Whether the ring has room for
+// the rest of that lap too is up to the caller.
+fn space_in_lap(older: Record, newer: Record, capacity: Capacity) -> Int? {
+  proved require newer.offset < capacity
+
+  if newer.session != older.session { return none }
+  gap = gap_between(older, newer, capacity)
+  if gap.is_possible(capacity) and is_within_a_lap(older, newer) { gap.bytes } else { none }
+}
+
 // Whether the laps are separate stretches of a list of `size` records, from first to last.
 pub spec fn are_in_order(laps: [Lap], size: Int) -> Bool {
   every i in 0..laps.size {
@@ -294,10 +304,9 @@ fn last_lap(ordered: [Record], from: Size, to: Size, capacity: Capacity) -> Lap 
     invariant size == marks.depth(ordered[oldest], ordered[to - 1], capacity)
 
     older = ordered[oldest - 1]
-    gap = gap_between(older, ordered[oldest], capacity)
-    if not gap.is_possible(capacity) or not is_within_a_lap(older, ordered[oldest]) { break }
-    if size + gap.bytes + older.size() > capacity { break }
-    size += gap.bytes + older.size()
+    space = space_in_lap(older, ordered[oldest], capacity) else break
+    if size + space + older.size() > capacity { break }
+    size += space + older.size()
     oldest -= 1
   }
 
@@ -305,6 +314,7 @@ fn last_lap(ordered: [Record], from: Size, to: Size, capacity: Capacity) -> Lap 
 }
 
 // Walks on from a record as `last_lap` walks back, and returns where the lap that it begins ends.
+// It goes the other way because the tail gives a lap's start, where a session gives only its end.
 pub fn end_of_lap(ordered: [Record], from: Size, capacity: Capacity) -> Size {
   proved require from < ordered.size and marks.all_fit(ordered, capacity)
   claim from < result <= ordered.size
@@ -319,13 +329,11 @@ pub fn end_of_lap(ordered: [Record], from: Size, capacity: Capacity) -> Size {
 
     proof when_a_lap_grows(ordered, from, to, capacity)
     (older, newer) = (ordered[to - 1], ordered[to])
-    if newer.session != older.session { break }
-    gap = gap_between(older, newer, capacity)
-    if not gap.is_possible(capacity) or not is_within_a_lap(older, newer) { break }
-    if size + gap.bytes + newer.size() > capacity { break }
+    space = space_in_lap(older, newer, capacity) else break
+    if size + space + newer.size() > capacity { break }
     prove marks.is_gap_possible(older, newer, capacity) and marks.is_in_lap_of(older, newer)
-    prove marks.depth(older, newer, capacity) == older.size() + gap.bytes + newer.size()
-    size += gap.bytes + newer.size()
+    prove marks.depth(older, newer, capacity) == older.size() + space + newer.size()
+    size += space + newer.size()
     to += 1
   }
 
