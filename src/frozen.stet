@@ -5,8 +5,9 @@ must only panic explicitly
 import ./laps { Lap }
 import ./layout { Header }
 import ./marks
+import ./readings { Reading }
 import ./records { Record }
-import ./recovery { Reading }
+import ./recovery
 import ./reservations { is_restarting, reserved_after }
 
 // Whether the pointers are at the two ends of a whole lap, and the tail is at no other record.
@@ -28,8 +29,8 @@ pub fn fitting_readings(
   all: [Reading],
 ) -> List<Reading> {
   proved require laps.are_in_order(last_laps, ordered.size)
-  proved require recovery.are_in_order(all, ordered.size)
-  claim recovery.are_in_order(result, ordered.size)
+  proved require readings.are_in_order(all, ordered.size)
+  claim readings.are_in_order(result, ordered.size)
   claim every reading in result { all.has(reading) }
   claim every lap in last_laps {
     if is_at_rest(header, ordered, lap)

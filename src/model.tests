@@ -2,6 +2,7 @@
 // account of what they wrote. The account comes from LAYOUT.md, and uses none of the reader's code.
 import random { Rng }
 import ./pointers
+import ./readings { Votes }
 import ./records { Record, Ring, State }
 import ./recovery { recover }
 import ./report { report_on }
@@ -92,7 +93,7 @@ fn Written.matches(self, record: Record) -> Bool {
   (record.session, record.sequence, record.offset) == (@session, @sequence, @offset)
 }
 
-fn expect_no_pointer_at_a_record(writer: Writer, timeline: [Record], votes: recovery.Votes) {
+fn expect_no_pointer_at_a_record(writer: Writer, timeline: [Record], votes: Votes) {
   tail = pointers.check_tail(writer.header, timeline, votes)
   head = pointers.check_head(writer.header, timeline, votes)
   for verdict in [tail, head] { expect verdict is not :at_record(_) | :inside_record(_) }

@@ -4,8 +4,8 @@ must only panic explicitly
 import ./laps { distance, end_of }
 import ./layout { Capacity, Header }
 import ./marks
+import ./readings { Votes }
 import ./records { Record }
-import ./recovery { Votes }
 import ./reservations { is_position, is_restarting, released_count, reserved_after }
 
 // The numbers are sequence numbers, apart from that of `reserving`, which is in bytes.

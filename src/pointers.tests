@@ -1,5 +1,6 @@
 import server/scenarios { CommandResult, run_command }
 import ./main { with_tool }
+import ./recovery
 import ./samples { event, net_ring, opened_then, ring_after, write_message }
 import ./writer { Writer }
 

@@ -4,8 +4,9 @@ must only panic explicitly
 import ./laps { Gap }
 import ./marks
 import ./pointers { Verdict }
+import ./readings { Reading, Votes }
 import ./records { Micros, Record, Ring, State }
-import ./recovery { Reading, Recovery, Votes }
+import ./recovery { Recovery }
 import ./threads { Block }
 
 pub type Detail =
@@ -93,7 +94,7 @@ fn write_lines<E>(ring: Ring, found: Recovery, detail: Detail, print: fn(Str) fa
   if count > 1 { announce_tie(count, print) }
   for i, reading in found.readings {
     invariant every at, record in found.records {
-      if recovery.is_in_a_reading(found.readings[..i], at) and is_owed(ring, detail, record) {
+      if readings.is_in_a_reading(found.readings[..i], at) and is_owed(ring, detail, record) {
         any print_record(record: printed) returned _ { printed == record }
       }
     }

@@ -4,7 +4,6 @@ import ./frozen
 import ./laps { Lap, age }
 import ./marks { depth, padded }
 import ./records { Record, Ring }
-import ./recovery { Reading }
 
 // What a ring's writers have left in it. They're holding the records from the tail to the head,
 // committed or not, and the leftovers are the older ones whose first 24 bytes have survived.

@@ -1,6 +1,7 @@
 // Tries every pair of pointers on a ring, and compares the votes with what a writer really does.
 // The reader works out which pointers a reservation could have left. This makes each reservation.
-import ./recovery { Votes, recover }
+import ./readings { Votes }
+import ./recovery { recover }
 import ./samples { empty_ring, event }
 import ./writer { Writer }
 
