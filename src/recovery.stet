@@ -5,7 +5,7 @@ must only panic explicitly
 
 import bitset { BitSet }
 import ./frozen
-import ./laps { Lap, distance }
+import ./laps { Lap }
 import ./layout { Capacity, Header }
 import ./marks
 import ./overlaps
@@ -13,8 +13,9 @@ import ./readings {
   Reading, Votes, are_in_order, comes_before, has_both_votes, is_between_pointers, is_in_a_reading,
 }
 import ./records { Record, Ring }
-import ./reservations { head_supports, released_count }
+import ./reservations { head_supports }
 import ./undamaged
+import ./voting { are_candidates, has_start_of_pointers, is_candidate }
 
 // `records` has every record that was found, by session and then from oldest to newest. There's
 // no reading if there are no records, and more than one if the evidence is tied.
@@ -77,8 +78,8 @@ pub fn recover(ring: Ring) -> Recovery {
   var found = ring.survey()
   overlapped = overlaps.between_sessions(found, ring.header.capacity)
   last_laps = laps.arrange(edit found, ring.header.capacity)
-  all = candidates(ring.header, found, last_laps)
-  winners = choose(ring.header, found, last_laps, all)
+  candidates = voting.count_votes(ring.header, found, last_laps)
+  winners = choose(ring.header, found, last_laps, candidates)
   readings = with_earlier_lap(ring.header, found, last_laps, winners)
 
   prove marks.is_survey(ring, found)
@@ -91,16 +92,21 @@ pub fn recover(ring: Ring) -> Recovery {
   }
 
   proof overlaps.order_is_ignored(overlapped, ring.survey(), found, ring.header.capacity)
-  rivals = disputed_sessions(ring.header, found, last_laps, all, readings, overlapped)
+  rivals = disputed_sessions(ring.header, found, last_laps, candidates, readings, overlapped)
   Recovery { records: found, readings, rivals }
 }
 
-fn choose(header: Header, ordered: [Record], last_laps: [Lap], all: [Reading]) -> List<Reading> {
-  proved require laps.are_in_order(last_laps, ordered.size), are_in_order(all, ordered.size)
-  proved require are_candidates(header, ordered, last_laps, all)
+fn choose(
+  header: Header,
+  ordered: [Record],
+  last_laps: [Lap],
+  candidates: [Reading],
+) -> List<Reading> {
+  proved require laps.are_in_order(last_laps, ordered.size), are_in_order(candidates, ordered.size)
+  proved require are_candidates(header, ordered, last_laps, candidates)
   proved require ordered.all_distinct(record => record.offset)
-  claim are_in_order(result, ordered.size) and result.is_empty() == all.is_empty()
-  claim every reading in result { all.has(reading) }
+  claim are_in_order(result, ordered.size) and result.is_empty() == candidates.is_empty()
+  claim every reading in result { candidates.has(reading) }
   claim every lap in last_laps {
     if frozen.is_at_rest(header, ordered, lap) {
       result.size == 1 and result[0].from == lap.from and result[0].to == lap.to
@@ -108,15 +114,15 @@ fn choose(header: Header, ordered: [Record], last_laps: [Lap], all: [Reading]) -
   }
 
   // A start that both pointers support is kept, whatever else is.
-  claim every reading in all {
+  claim every reading in candidates {
     if reading.votes.tail and reading.votes.head { result.has(reading) }
   }
 
   // Unless the ring is taken as undamaged, every start with the most votes is kept. Any other
   // that's kept is of a lap that a new session may just have discarded.
-  claim if frozen.fitting_readings(header, ordered, last_laps, all).is_empty() {
-    every reading in all {
-      if all.all(other => other.votes.count() <= reading.votes.count()) {
+  claim if frozen.fitting_readings(header, ordered, last_laps, candidates).is_empty() {
+    every reading in candidates {
+      if candidates.all(other => other.votes.count() <= reading.votes.count()) {
         result.has(reading)
       } else {
         not result.has(reading) or any lap in last_laps {
@@ -126,21 +132,23 @@ fn choose(header: Header, ordered: [Record], last_laps: [Lap], all: [Reading]) -
     }
   }
 
-  fitting = frozen.fitting_readings(header, ordered, last_laps, all)
+  fitting = frozen.fitting_readings(header, ordered, last_laps, candidates)
   if not fitting.is_empty() {
     starts = Set.of(best_supported(fitting).map(reading => reading.from))
-    return all.filter(reading => starts.has(reading.from) or reading.votes.has_both_pointers())
+    return candidates.filter(
+      reading => starts.has(reading.from) or reading.votes.has_both_pointers()
+    )
   }
 
   // Only one start has the tail's vote, so one that has the head's too can't be outvoted.
-  best = best_supported(all)
+  best = best_supported(candidates)
   most_votes = best.first()?.votes.count() else return []
   if most_votes >= 2 { return best }
 
   // Sessions can seem to follow one another all round the ring, so the last one may look old. One
   // witness isn't enough to rule out that the ring is undamaged, and has just discarded it.
   discarded = frozen.discarded_laps(header, ordered, last_laps)
-  all.filter(reading => {
+  candidates.filter(reading => {
     reading.votes.count() == most_votes or discarded.any(lap => lap.from == reading.from)
   })
 }
@@ -237,13 +245,13 @@ fn disputed_sessions(
   header: Header,
   ordered: [Record],
   last_laps: [Lap],
-  all: [Reading],
+  candidates: [Reading],
   chosen: [Reading],
   overlapped: BitSet,
 ) -> Set<u32> {
-  proved require are_in_order(all, ordered.size), are_in_order(chosen, ordered.size)
+  proved require are_in_order(candidates, ordered.size), are_in_order(chosen, ordered.size)
   proved require laps.are_last_laps(ordered, last_laps, header.capacity)
-  proved require are_candidates(header, ordered, last_laps, all)
+  proved require are_candidates(header, ordered, last_laps, candidates)
   proved require chosen.is_empty() == ordered.is_empty()
   proved require overlaps.are_exactly(overlapped, ordered, header.capacity)
   claim if has_one_showing_through(ordered, chosen, header.capacity) {
@@ -261,12 +269,12 @@ fn disputed_sessions(
 
   proof laps.each_session_has_a_lap(ordered, last_laps, header.capacity)
   if may_show_through(ordered, chosen, overlapped) {
-    return sessions_of(ordered, all).difference(sessions_of(ordered, chosen))
+    return sessions_of(ordered, candidates).difference(sessions_of(ordered, chosen))
   }
 
   discarded = frozen.discarded_laps(header, ordered, last_laps)
   unreplaced = unreplaced_sessions(ordered, last_laps, overlapped, header.capacity)
-  rivals_of(ordered, all, chosen, discarded, unreplaced)
+  rivals_of(ordered, candidates, chosen, discarded, unreplaced)
 }
 
 // The sessions that no other follows, and that have a record which overlaps no other session's.
@@ -322,22 +330,22 @@ fn may_show_through(ordered: [Record], chosen: [Reading], overlapped: BitSet) ->
 // One that's `unreplaced` always is, since all three votes may come from before it began.
 fn rivals_of(
   ordered: [Record],
-  all: [Reading],
+  candidates: [Reading],
   chosen: [Reading],
   discarded: [Lap],
   unreplaced: Set<u32>,
 ) -> Set<u32> {
-  proved require are_in_order(all, ordered.size), are_in_order(chosen, ordered.size)
+  proved require are_in_order(candidates, ordered.size), are_in_order(chosen, ordered.size)
 
   // However the readings were chosen, no session with as many votes goes unmentioned.
-  claim every other in all {
+  claim every other in candidates {
     if any reading in chosen { reading.votes.count() <= other.votes.count() } {
       result.has(ordered[other.from].session)
         or any reading in chosen { ordered[reading.from].session == ordered[other.from].session }
     }
   }
 
-  claim every other in all {
+  claim every other in candidates {
     if not chosen.is_empty() and unreplaced.has(ordered[other.from].session) {
       is_shown_or_disputed(ordered[other.from].session, ordered, chosen, result)
     }
@@ -345,11 +353,11 @@ fn rivals_of(
 
   weakest = chosen.min_by(reading => reading.votes.count()) else return Set()
   shown = sessions_of(ordered, chosen)
-  favored = sessions_of(ordered, all.filter(reading => reading.votes.records))
+  favored = sessions_of(ordered, candidates.filter(reading => reading.votes.records))
   are_records_overruled = not favored.has_any(shown)
 
   // If every session seems to be followed by another, the records leave them all in the running.
-  rivals = all.filter(other => {
+  rivals = candidates.filter(other => {
     other.votes.count() >= weakest.votes.count()
       or (are_records_overruled and (other.votes.records or favored.is_empty()))
       or (weakest.votes.count() < 3 and discarded.any(lap => lap.from == other.from))
@@ -464,126 +472,4 @@ fn best_supported(readings: [Reading]) -> List<Reading> {
 
   best = readings.max_by(reading => reading.votes.count()) else return []
   readings.filter(reading => reading.votes.count() == best.votes.count())
-}
-
-// Whether each lap has a reading from its oldest record, any other starts at the tail, and a
-// pointer at one end of a lap has voted for it.
-pub spec fn are_candidates(
-  header: Header,
-  ordered: [Record],
-  last_laps: [Lap],
-  all: [Reading],
-) -> Bool {
-  (every reading in all { is_candidate(header, ordered, last_laps, reading) })
-    and every lap in last_laps {
-      any reading in all { is_from_oldest(header, ordered, lap, reading) }
-    }
-}
-
-pub spec fn is_candidate(
-  header: Header,
-  ordered: [Record],
-  last_laps: [Lap],
-  reading: Reading,
-) -> Bool {
-  reading.to <= ordered.size
-    and reading.votes.tail == (ordered[reading.from].offset == header.tail)
-    and any lap in last_laps {
-      reading.to == lap.to
-        and (reading.from == lap.from or (reading.from > lap.from and reading.votes.tail))
-    }
-}
-
-pub spec fn is_from_oldest(header: Header, ordered: [Record], lap: Lap, reading: Reading) -> Bool {
-  reading.from == lap.from
-    and reading.to == lap.to
-    and lap.to <= ordered.size
-    and if header.head % 4 == 0
-        and header.head == marks.end_of(ordered[lap.to - 1], header.capacity) {
-          reading.votes.head
-        }
-}
-
-// Whether any stretch of the lap that lies between the pointers is a reading with both votes.
-pub spec fn has_start_of_pointers(
-  header: Header,
-  ordered: [Record],
-  lap: Lap,
-  readings: [Reading],
-) -> Bool {
-  every from in lap.from..lap.to {
-    if is_between_pointers(header, ordered, from, lap.to) { has_both_votes(readings, from, lap.to) }
-  }
-}
-
-// A timeline may start at the oldest record of any lap, or a little later if the tail says so.
-fn candidates(header: Header, ordered: [Record], last_laps: [Lap]) -> List<Reading> {
-  proved require laps.are_in_order(last_laps, ordered.size)
-  proved require marks.all_fit(ordered, header.capacity)
-  proved require ordered.all_distinct(record => record.offset)
-  proved require every lap in last_laps { laps.is_lap(ordered, lap.from, lap.to, header.capacity) }
-  claim are_in_order(result, ordered.size) and result.is_empty() == last_laps.is_empty()
-  claim every reading in result { not reading.votes.head or header.head < header.capacity }
-  claim are_candidates(header, ordered, last_laps, result)
-  claim every lap in last_laps { has_start_of_pointers(header, ordered, lap, result) }
-
-  could_be_current = vote_of_records(ordered, last_laps, header.capacity)
-  var readings = List<Reading>()
-  for i, lap in last_laps {
-    invariant are_in_order(readings, if i == 0 { 0 } else { last_laps[i - 1].to })
-
-    // Each lap that's done has its readings, and there are no others.
-    invariant every reading in readings { is_candidate(header, ordered, last_laps, reading) }
-    invariant every done in last_laps[..i] {
-      any reading in readings { is_from_oldest(header, ordered, done, reading) }
-    }
-
-    invariant every done in last_laps[..i] {
-      has_start_of_pointers(header, ordered, done, readings)
-    }
-
-    lap_records = ordered[lap.from..lap.to]
-    votes = Votes {
-      tail: header.tail == lap_records[0].offset,
-      head: head_supports(header, lap_records, 0),
-      records: could_be_current[i],
-    }
-
-    readings.push(Reading { from: lap.from, to: lap.to, votes })
-    if released_count(header, lap_records) is some(released) {
-      later = Votes {
-        tail: true,
-        head: head_supports(header, lap_records, released),
-        records: false,
-      }
-
-      readings.push(Reading { from: lap.from + released, to: lap.to, votes: later })
-    }
-  }
-
-  readings
-}
-
-// For each lap, whether the records alone allow it to be the current one. They don't if another
-// session begins just where it ends, or if it only shows through a hole in the widest that's left.
-fn vote_of_records(ordered: [Record], last_laps: [Lap], capacity: Capacity) -> List<Bool> {
-  proved require laps.are_in_order(last_laps, ordered.size)
-
-  var votes = laps.are_followed(ordered, last_laps, capacity).map(is_followed => not is_followed)
-  var widest: Lap? = none, width = 0
-  for i, lap in last_laps {
-    if not votes[i] or lap.size < width { continue }
-
-    // Laps are in the order of their random session numbers, which mustn't settle a tie.
-    widest = if lap.size > width { lap } else { none }
-    width = lap.size
-  }
-
-  outer = widest else return votes
-  for i, lap in last_laps {
-    depth = distance(ordered[outer.from].offset, ordered[lap.to - 1].offset, capacity)
-    if lap.size < outer.size and depth < outer.size { votes[i] = false }
-  }
-
-  votes
 }

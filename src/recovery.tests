@@ -169,8 +169,8 @@ test "a lap that begins at the end of a wider one, and not inside it, is a rival
 fn fitting_starts(writer: Writer) -> List<u32> {
   var found = writer.ring().survey()
   last_laps = laps.arrange(edit found, writer.header.capacity)
-  all = candidates(writer.header, found, last_laps)
-  frozen.fitting_readings(writer.header, found, last_laps, all)
+  candidates = voting.count_votes(writer.header, found, last_laps)
+  frozen.fitting_readings(writer.header, found, last_laps, candidates)
     .map(reading => found[reading.from].sequence)
 }
 
