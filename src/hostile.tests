@@ -100,8 +100,8 @@ test "if each record of a timeline overlaps another session, every session is sh
 
 data Place { session: Few, is_first: Bool }
 
-// Fills the ring with records of one size, and returns where the readings start and who the rivals
-// are. The sessions' numbers in the ring are scrambled by `mask`.
+// Fills the ring with records of one size, and returns where the readings start and which sessions
+// are disputed. Their numbers in the ring are scrambled by `mask`.
 fn outcome(places: [Place; 8], tail: u8, head: u8, mask: u32) -> (Set<Int>, Set<u32>) {
   var writer = empty_ring()
   for i, place in places {
@@ -114,7 +114,7 @@ fn outcome(places: [Place; 8], tail: u8, head: u8, mask: u32) -> (Set<Int>, Set<
   (writer.header.tail, writer.header.head) = (u32(tail % 16) * 32, u32(head % 16) * 32)
   found = recovery.recover(writer.ring())
   starts = found.readings.map(reading => Int(found.records[reading.from].offset))
-  (Set.of(starts), Set.of(found.rivals.map(session => session ^ mask)))
+  (Set.of(starts), Set.of(found.disputed.map(session => session ^ mask)))
 }
 
 test "sessions' numbers are random, so they decide nothing" (
@@ -128,7 +128,7 @@ test "sessions' numbers are random, so they decide nothing" (
 }
 
 // Comparing every session with every other would run out of time.
-test "a ring in which each of 30,000 sessions is a rival" {
+test "a ring in which 30,000 sessions are tied" {
   writer = tie_of_sessions(30_000, thread: 3)
   expect report_on(writer.ring()).cut('\n').0.contains("supports 30000 starting points equally")
 }
@@ -143,5 +143,5 @@ test "a ring in which each of 30,000 records overlaps the next, which is of anot
   }
 
   (writer.header.head, writer.header.tail) = (1, 0)
-  expect recovery.recover(writer.ring()).rivals.size == 29_999
+  expect recovery.recover(writer.ring()).disputed.size == 29_999
 }

@@ -1,3 +1,4 @@
+import ./frozen
 import ./samples { empty_ring, event, ring_after, write_records, write_unfinished }
 import ./writer { Writer }
 
@@ -86,7 +87,7 @@ test "a tie: each of two sessions begins where the other ends" {
   expect readings_of(writer) == [[0, 1, 2, 3], [0, 1, 2]]
 }
 
-test "an earlier session that shows through a hole isn't a rival" {
+test "an earlier session that shows through a hole makes no tie" {
   var writer = ring_after(10, capacity: 400)
   earlier = copy writer.area[80..160]
   writer.restart(each(0x9, 0xb))
@@ -156,7 +157,7 @@ test "a short session that has lost its first record isn't taken for a reservati
   expect readings_of(writer) == [[1]]
 }
 
-test "a lap that begins at the end of a wider one, and not inside it, is a rival" {
+test "a tie: a lap begins at the end of a wider one, and not inside it" {
   var writer = ring_after(3)
   writer.restart(0xb)
   writer.next_sequence = 5

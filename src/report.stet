@@ -86,7 +86,7 @@ fn write_lines<E>(ring: Ring, found: Recovery, detail: Detail, print: fn(Str) fa
     print("  no records")
   }
 
-  for session in found.rivals {
+  for session in found.disputed {
     print("? disputed: session {session.hex(8)}, among the leftovers, may be the current one")
   }
 
@@ -205,13 +205,13 @@ fn write_threads<E>(
       and written.may_have_more
         == (threads.has_gap_after(shown, written.last_place())
           or ring.header.head != marks.end_of(found.records[reading.to - 1], ring.header.capacity)
-          or found.rivals.size > 0
+          or found.disputed.size > 0
           or found.readings.size > 1)
   }
 
   timeline = found.timeline(reading)
   is_end_in_doubt = found.readings.size > 1
-    or not found.rivals.is_empty()
+    or not found.disputed.is_empty()
     or pointers.check_head(ring.header, timeline, reading.votes) is not :confirmed
 
   var absent = copy selection.only
