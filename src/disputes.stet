@@ -72,6 +72,12 @@ pub fn disputed_sessions(
       or unreplaced.has(ordered[other.from].session)
   })
 
+  prove every other in candidates {
+    if any reading in chosen { reading.votes.count() <= other.votes.count() } {
+      disputed.has(other)
+    }
+  }
+
   sessions_of(ordered, disputed).difference(shown)
 }
 
