@@ -127,8 +127,8 @@ fn Scanner.read_ring(edit self, at: Int, ring: Ring, add: fn([u8]) fails io.Erro
   add(heading(@totals.rings, at, ring.header))
   if @enclosing.last() is some(outer) { add("  lies inside ring {outer.number}\n") }
 
-  found = recovery.recover(ring)
-  has_doubts = report.write_ring(ring, found, @detail, add)
+  recovered = recovery.recover(ring)
+  has_doubts = report.write_ring(ring, recovered, @detail, add)
   if has_doubts or ring.header.is_damaged { @totals.doubtful += 1 }
   add("\n")
 
@@ -137,7 +137,7 @@ fn Scanner.read_ring(edit self, at: Int, ring: Ring, add: fn([u8]) fails io.Erro
     number: @totals.rings,
     checked_end: if ring.header.is_damaged { at } else { at + layout.checksum_at },
     end: area_at + ring.header.capacity,
-    quoted: Set.of(quoted_magic(ring, found.records).map(offset => area_at + offset)),
+    quoted: Set.of(quoted_magic(ring, recovered.records).map(offset => area_at + offset)),
   })
 }
 

@@ -89,12 +89,12 @@ test "if each record of a timeline overlaps another session, every session is sh
   for forgery in forgeries {
     forge(edit writer, forgery)
     (writer.header.head, writer.header.tail) = (head / 4 * 4, tail / 4 * 4)
-    found = recovery.recover(writer.ring())
-    if found.readings.any(reading => reading.votes.tail and reading.votes.head) { continue }
-    overlapped = found.records.filter(record => is_overlapped(record, found.records))
-    timelines = found.readings.map(reading => found.timeline(reading))
+    recovered = recovery.recover(writer.ring())
+    if recovered.readings.any(reading => reading.votes.tail and reading.votes.head) { continue }
+    overlapped = recovered.records.filter(record => is_overlapped(record, recovered.records))
+    timelines = recovered.readings.map(reading => recovered.timeline(reading))
     if not timelines.any(timeline => timeline.all(record => overlapped.has(record))) { continue }
-    for record in found.records { expect_shown_or_disputed_once(writer.ring(), record.session) }
+    for record in recovered.records { expect_shown_or_disputed_once(writer.ring(), record.session) }
   }
 }
 
@@ -112,9 +112,9 @@ fn outcome(places: [Place; 8], tail: u8, head: u8, mask: u32) -> (Set<Int>, Set<
   }
 
   (writer.header.tail, writer.header.head) = (u32(tail % 16) * 32, u32(head % 16) * 32)
-  found = recovery.recover(writer.ring())
-  starts = found.readings.map(reading => Int(found.records[reading.from].offset))
-  (Set.of(starts), Set.of(found.disputed.map(session => session ^ mask)))
+  recovered = recovery.recover(writer.ring())
+  starts = recovered.readings.map(reading => Int(recovered.records[reading.from].offset))
+  (Set.of(starts), Set.of(recovered.disputed.map(session => session ^ mask)))
 }
 
 test "sessions' numbers are random, so they decide nothing" (

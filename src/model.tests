@@ -101,12 +101,12 @@ fn expect_no_pointer_at_a_record(writer: Writer, timeline: [Record], votes: Vote
 
 fn expect_exactly(writer: Writer, held: [Written]) {
   ring = writer.ring()
-  found = recover(ring)
+  recovered = recover(ring)
 
   // Until a new session has a record, both pointers may happen to fit an earlier session or lap.
   is_restarting = held.any(entry => entry.session != writer.session)
-  readings = found.readings.filter(reading => {
-    timeline = found.timeline(reading)
+  readings = recovered.readings.filter(reading => {
+    timeline = recovered.timeline(reading)
     is_before_last =
       is_restarting and not timeline.any(record => held.any(entry => entry.matches(record)))
     not (is_before_last and reading.votes.head and has_both_pointers(writer, timeline))
@@ -114,7 +114,7 @@ fn expect_exactly(writer: Writer, held: [Written]) {
 
   expect readings.size == min(held.size, 1)
   for reading in readings {
-    timeline = found.timeline(reading)
+    timeline = recovered.timeline(reading)
     expect timeline.size == held.size
     expect_no_pointer_at_a_record(writer, timeline, reading.votes)
     for i, record in timeline {
@@ -286,16 +286,16 @@ fn is_timeline_of(timeline: [Record], held: [Written]) -> Bool {
 
 // The true timeline may only give way to one that rule 1 demands of the same bytes.
 fn expect_among_readings(writer: Writer, held: [Written]) {
-  found = recover(writer.ring())
-  expect found.readings.any(reading => {
-    timeline = found.timeline(reading)
+  recovered = recover(writer.ring())
+  expect recovered.readings.any(reading => {
+    timeline = recovered.timeline(reading)
     is_timeline_of(timeline, held) or has_both_pointers(writer, timeline)
   })
 }
 
 fn expect_shown(writer: Writer, held: [Written]) {
-  found = recover(writer.ring())
-  expect found.readings.any(reading => is_timeline_of(found.timeline(reading), held))
+  recovered = recover(writer.ring())
+  expect recovered.readings.any(reading => is_timeline_of(recovered.timeline(reading), held))
 }
 
 fn expect_exact_when_frozen(history: History, event: Event) {
@@ -421,11 +421,11 @@ test "whatever the pointers hold, no intact record is lost" (load: Workload, hea
   var history = run(load)
   history.writer.header.head = u32(Int(head) % (load.words + 2) * 4)
   history.writer.header.tail = u32(Int(tail) % (load.words + 2) * 4)
-  found = recover(history.writer.ring())
-  leftovers = found.leftovers()
+  recovered = recover(history.writer.ring())
+  leftovers = recovered.leftovers()
   for written in history.held() {
     is_in_timeline =
-      found.readings.any(reading => found.timeline(reading).any(r => written.matches(r)))
+      recovered.readings.any(reading => recovered.timeline(reading).any(r => written.matches(r)))
     expect leftovers.count(record => written.matches(record)) == if is_in_timeline { 0 } else { 1 }
   }
 }
@@ -530,12 +530,12 @@ test "however old a stale page is, what's left between two correct pointers is a
     put_back(edit writer, page, edit rng, load.sizes)
     left = held.filter(entry => entry.is_in(writer))
     if left.is_empty() or left.first() != held.first() or left.last() != held.last() { return }
-    found = recover(writer.ring())
-    own = found.readings.first_where(
-      reading => found.records[reading.from].session == writer.session
+    recovered = recover(writer.ring())
+    own = recovered.readings.first_where(
+      reading => recovered.records[reading.from].session == writer.session
     )
     expect own is some(reading)
-      and is_timeline_of(found.timeline(reading), left)
+      and is_timeline_of(recovered.timeline(reading), left)
       and reading.votes.tail
       and reading.votes.head
   }
@@ -548,8 +548,8 @@ test "after any damage, what's called committed was, and a timeline is one lap i
   var history = run(load)
   for harm in harms { damage(edit history.writer, load, harm) }
   ring = history.writer.ring()
-  found = recover(ring)
-  for record in found.records {
+  recovered = recover(ring)
+  for record in recovered.records {
     written =
       history.log.first_where(entry => entry.matches(record)) else panic("it was never written")
     if record.state is :committed {
@@ -557,8 +557,8 @@ test "after any damage, what's called committed was, and a timeline is one lap i
     }
   }
 
-  for reading in found.readings {
-    timeline = found.timeline(reading)
+  for reading in recovered.readings {
+    timeline = recovered.timeline(reading)
     positions =
       timeline.filter_map(record => history.log.find_where(entry => entry.matches(record)))
     expect positions.is_sorted() and timeline.all(record => record.session == timeline[0].session)

@@ -6,9 +6,9 @@ import ./writer { Writer }
 
 // The verdicts on the tail and the head.
 fn verdicts(writer: Writer) -> (Verdict, Verdict) {
-  found = recovery.recover(writer.ring())
-  reading = found.readings[0]
-  timeline = found.timeline(reading)
+  recovered = recovery.recover(writer.ring())
+  reading = recovered.readings[0]
+  timeline = recovered.timeline(reading)
   tail = check_tail(writer.header, timeline, reading.votes)
   (tail, check_head(writer.header, timeline, reading.votes))
 }

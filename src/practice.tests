@@ -8,8 +8,8 @@ type Words = Int where 64 <= it <= 600
 fn solve(example: Example) -> (Set<Start>, Text) {
   header = layout.parse_header(example.image) else panic("the header is never damaged")
   ring = Ring { header, area: example.image[layout.header_size..] }
-  found = recovery.recover(ring)
-  firsts = found.readings.map(reading => found.records[reading.from])
+  recovered = recovery.recover(ring)
+  firsts = recovered.readings.map(reading => recovered.records[reading.from])
   starts = Set.of(firsts.map(first => Start { session: first.session, sequence: first.sequence }))
   (starts, report_on(ring, :summary))
 }

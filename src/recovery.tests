@@ -4,8 +4,8 @@ import ./writer { Writer }
 
 // The sequence numbers in each reading.
 fn readings_of(writer: Writer) -> List<List<u32>> {
-  recovery = recover(writer.ring())
-  recovery.readings.map(reading => recovery.timeline(reading).map(record => record.sequence))
+  recovered = recover(writer.ring())
+  recovered.readings.map(reading => recovered.timeline(reading).map(record => record.sequence))
 }
 
 fn leftovers_of(writer: Writer) -> List<u32> {
@@ -24,8 +24,8 @@ fn restarted() -> Writer {
 test "an empty ring has no reading" { expect readings_of(empty_ring()) == [] }
 
 test "an undamaged ring has every vote" {
-  recovery = recover(ring_after(each(1, 7, 10), capacity: each(256, 280)).ring())
-  expect recovery.readings.map(reading => reading.votes.count()) == [3]
+  recovered = recover(ring_after(each(1, 7, 10), capacity: each(256, 280)).ring())
+  expect recovered.readings.map(reading => reading.votes.count()) == [3]
 }
 
 test "one wrong pointer never moves the start" {

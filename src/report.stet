@@ -22,11 +22,16 @@ pub type RecordCount = Int where it >= 1, "must be 1 or more"
 pub data Selection { last: RecordCount, only: Set<u16> = Set(), text: List<u8> = [] }
 
 // Passes on the report a line or so at a time, and returns whether anything is doubtful.
-pub fn write_ring<E>(ring: Ring, found: Recovery, detail: Detail, add: fn([u8]) fails E) -> Bool {
-  proved require found.is_of(ring)
+pub fn write_ring<E>(
+  ring: Ring,
+  recovered: Recovery,
+  detail: Detail,
+  add: fn([u8]) fails E,
+) -> Bool {
+  proved require recovered.is_of(ring)
 
   var is_doubtful = false
-  write_lines(ring, found, detail, line => {
+  write_lines(ring, recovered, detail, line => {
     if line.starts_with("?") { is_doubtful = true }
     add(line)
     add("\n")
@@ -34,8 +39,8 @@ pub fn write_ring<E>(ring: Ring, found: Recovery, detail: Detail, add: fn([u8]) 
 
   // A record that isn't committed is a doubt, even if its thread's block is left out.
   is_doubtful
-    or (detail is :threads(_) and found.readings.any(reading => {
-      found.timeline(reading).any(record => record.state is not :committed)
+    or (detail is :threads(_) and recovered.readings.any(reading => {
+      recovered.timeline(reading).any(record => record.state is not :committed)
     }))
 }
 
@@ -52,25 +57,25 @@ spec fn owed_were_printed(ring: Ring, detail: Detail, group: [Record]) -> Bool {
   }
 }
 
-fn write_lines<E>(ring: Ring, found: Recovery, detail: Detail, print: fn(Str) fails E) {
-  proved require found.is_of(ring)
+fn write_lines<E>(ring: Ring, recovered: Recovery, detail: Detail, print: fn(Str) fails E) {
+  proved require recovered.is_of(ring)
 
   // No record that's owed a line goes without, and any report shows every side of a tie.
-  claim if succeeds { owed_were_printed(ring, detail, found.records) }
+  claim if succeeds { owed_were_printed(ring, detail, recovered.records) }
 
   claim if succeeds {
-    every reading in found.readings {
+    every reading in recovered.readings {
       any write_reading(timeline: shown) returned _ {
-        shown == found.records[reading.from..reading.to]
+        shown == recovered.records[reading.from..reading.to]
       }
     }
   }
 
-  claim if succeeds { (announce_tie returned _) == (found.readings.size > 1) }
+  claim if succeeds { (announce_tie returned _) == (recovered.readings.size > 1) }
 
   // Every side of a tie has its own blocks too.
   claim if succeeds and detail is :threads(_) {
-    every reading in found.readings {
+    every reading in recovered.readings {
       any write_threads(reading: shown) returned _ { shown == reading }
     }
   }
@@ -80,31 +85,31 @@ fn write_lines<E>(ring: Ring, found: Recovery, detail: Detail, print: fn(Str) fa
     print("? cut off: the dump ends after {ring.area.size} of the ring's bytes")
   }
 
-  if found.readings.is_empty() {
+  if recovered.readings.is_empty() {
     print(pointer_line("tail", header.tail, pointers.check_unused(header.tail, header.capacity)))
     print(pointer_line("head", header.head, pointers.check_unused(header.head, header.capacity)))
     print("  no records")
   }
 
-  for session in found.disputed {
+  for session in recovered.disputed {
     print("? disputed: session {session.hex(8)}, among the leftovers, may be the current one")
   }
 
-  count = found.readings.size
+  count = recovered.readings.size
   if count > 1 { announce_tie(count, print) }
-  for i, reading in found.readings {
-    invariant every at, record in found.records {
-      if readings.is_in_a_reading(found.readings[..i], at) and is_owed(ring, detail, record) {
+  for i, reading in recovered.readings {
+    invariant every at, record in recovered.records {
+      if readings.is_in_a_reading(recovered.readings[..i], at) and is_owed(ring, detail, record) {
         any print_record(record: printed) returned _ { printed == record }
       }
     }
 
     if count > 1 { print("? reading {i + 1} of {count}") }
-    write_reading(ring, found.timeline(reading), reading.votes, detail, print)
-    if detail is :threads(selection) { write_threads(ring, found, reading, selection, print) }
+    write_reading(ring, recovered.timeline(reading), reading.votes, detail, print)
+    if detail is :threads(selection) { write_threads(ring, recovered, reading, selection, print) }
   }
 
-  write_leftovers(ring, found.leftovers(), detail, print)
+  write_leftovers(ring, recovered.leftovers(), detail, print)
 }
 
 fn announce_tie<E>(count: Int, print: fn(Str) fails E) {
@@ -181,16 +186,16 @@ fn Detail.lists(self, ring: Ring, record: Record) -> Bool {
 
 fn write_threads<E>(
   ring: Ring,
-  found: Recovery,
+  recovered: Recovery,
   reading: Reading,
   selection: Selection,
   print: fn(Str) fails E,
 ) {
-  proved require found.is_of(ring) and found.readings.has(reading)
+  proved require recovered.is_of(ring) and recovered.readings.has(reading)
 
   // Every thread that's wanted and has a matching record has a block. An empty text rules none out.
   claim if succeeds {
-    every record in found.records[reading.from..reading.to] {
+    every record in recovered.records[reading.from..reading.to] {
       if (selection.only.is_empty() or selection.only.has(record.thread))
           and (selection.text.is_empty() or marks.matches(ring, record, selection.text)) {
         any write_block(block: written) returned _ { written.thread == record.thread }
@@ -200,18 +205,19 @@ fn write_threads<E>(
 
   // A block has all of its thread's records, and warns exactly if one of these is so.
   claim before write_block(timeline: shown, block: written) {
-    shown == found.records[reading.from..reading.to]
+    shown == recovered.records[reading.from..reading.to]
       and written.is_of(shown)
       and written.may_have_more
         == (threads.has_gap_after(shown, written.last_place())
-          or ring.header.head != marks.end_of(found.records[reading.to - 1], ring.header.capacity)
-          or found.disputed.size > 0
-          or found.readings.size > 1)
+          or ring.header.head
+            != marks.end_of(recovered.records[reading.to - 1], ring.header.capacity)
+          or recovered.disputed.size > 0
+          or recovered.readings.size > 1)
   }
 
-  timeline = found.timeline(reading)
-  is_end_in_doubt = found.readings.size > 1
-    or not found.disputed.is_empty()
+  timeline = recovered.timeline(reading)
+  is_end_in_doubt = recovered.readings.size > 1
+    or not recovered.disputed.is_empty()
     or pointers.check_head(ring.header, timeline, reading.votes) is not :confirmed
 
   var absent = copy selection.only

@@ -53,9 +53,9 @@ fn expect_right_votes(writer: Writer) {
   for tail in pointers {
     for head in pointers {
       (ring.header.tail, ring.header.head) = (tail, head)
-      found = recover(ring)
-      starts = found.readings.map(reading => Start {
-        sequence: found.timeline(reading)[0].sequence,
+      recovered = recover(ring)
+      starts = recovered.readings.map(reading => Start {
+        sequence: recovered.timeline(reading)[0].sequence,
         votes: reading.votes,
       })
 
