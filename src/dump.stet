@@ -3,6 +3,7 @@ must only panic explicitly
 
 import io
 import ./layout { Header, header_size, magic }
+import ./quoting { add_quoted }
 import ./records { Offset, Record, Ring }
 import ./recovery
 import ./report { Detail }
@@ -51,7 +52,7 @@ pub fn scan(
   totals = scanner.totals
   if totals.is_name_missing and name is some(missing) {
     var line = "? no ring is named "
-    report.add_quoted(edit line, missing)
+    add_quoted(edit line, missing)
     add("{line}\n")
   }
 
@@ -178,7 +179,7 @@ fn heading(number: Int, at: Int, header: Header) -> Text {
   claim result.bytes.ends_with(damage_warning) == header.is_damaged
 
   var text = "ring {number} "
-  report.add_quoted(edit text, header.name)
+  add_quoted(edit text, header.name)
   text.add(" at 0x{at.hex(8)}, {header.capacity} bytes\n")
   if header.is_damaged { text.add(damage_warning) }
   text

@@ -7,7 +7,8 @@ import ./dump
 import ./exercise { Plan }
 import ./layout { Capacity }
 import ./practice { Damage }
-import ./report { Detail, RecordCount, Selection }
+import ./report { Detail }
+import ./threads { RecordCount, Selection }
 
 // Recovers trace records from the rings in a memory dump.
 type Command =

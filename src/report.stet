@@ -4,22 +4,17 @@ must only panic explicitly
 import ./laps { Gap }
 import ./marks
 import ./pointers { Verdict }
+import ./quoting { add_quoted, quoted }
 import ./readings { Reading, Votes }
 import ./records { Micros, Record, Ring, State }
 import ./recovery { Recovery }
-import ./threads { Block }
+import ./threads { Block, Selection }
 
 pub type Detail =
   | full
   | matching(text: List<u8>)  // The full report, without the records that don't match.
   | summary
   | threads(Selection)
-
-pub type RecordCount = Int where it >= 1, "must be 1 or more"
-
-// A block shows its thread's `last` records that match `text`. No thread is ruled out by `only` if
-// that's empty.
-pub data Selection { last: RecordCount, only: Set<u16> = Set(), text: List<u8> = [] }
 
 // Passes on the report a line or so at a time, and returns whether anything is doubtful.
 pub fn write_ring<E>(
@@ -245,32 +240,11 @@ fn write_threads<E>(
 
     if not selection.only.is_empty() and not selection.only.has(block.thread) { continue }
     _ = absent.swap_remove(block.thread)
-    shown = places_to_show(ring, timeline, block, selection)
+    shown = threads.places_to_show(ring, timeline, block, selection)
     if not shown.is_empty() { write_block(ring, timeline, block, shown, print) }
   }
 
   for thread in absent.keys().sorted() { print("  thread {thread}: no record in this timeline") }
-}
-
-// The places of a thread's last matching records, oldest first. If there are any, its very last
-// record is shown too, matching or not, so that no other can be taken for its last.
-fn places_to_show(ring: Ring, timeline: [Record], block: Block, selection: Selection) -> List<Int> {
-  proved require marks.are_in(ring, timeline)
-  proved require block.is_of(timeline)
-  claim result.is_empty()
-    == every at in block.places { not marks.matches(ring, timeline[at], selection.text) }
-  claim result.is_empty() or result.last() == block.last_place()
-  claim every at in result { block.places.has(at) }
-
-  var shown = List<Int>()
-  for at in reverse block.places {
-    if shown.size == selection.last { break }
-    if ring.matches(timeline[at], selection.text) { shown.push(at) }
-  }
-
-  shown.reverse()
-  if shown.last() is some(at) and at != block.last_place() { shown.push(block.last_place()) }
-  shown
 }
 
 fn write_block<E>(
@@ -448,39 +422,4 @@ fn format_record(edit line: Text, mark: Char, ring: Ring, record: Record) {
 
 fn add_seconds(edit line: Text, micros: Micros) {
   line.add("{micros / 1_000_000}.{(micros % 1_000_000).zero_pad(6)}s")
-}
-
-const plain = ascii_set_where(c => c is ' '..='~' and c != '"' and c != '\\')
-
-const hex_digits = "0123456789abcdef"
-
-spec fn escaped(byte: u8) -> [u8] {
-  if 0x20 <= byte < 0x7f and byte != '"' and byte != '\\' { return [byte] }
-  ['\\', 'x', hex_digits[Int(byte) / 16], hex_digits[Int(byte) % 16]]
-}
-
-pub spec fn quoted(bytes: [u8]) -> [u8] { ['"'] + bytes.flat_map(byte => escaped(byte)) + ['"'] }
-
-// Escapes all but printable ASCII, so that a dump can't forge a line or control the terminal.
-pub fn add_quoted(edit line: Text, bytes: [u8]) {
-  claim line.bytes == (old line).bytes + quoted(bytes)
-
-  line.push('"')
-  var rest = bytes
-  loop {
-    invariant line.bytes + rest.flat_map(byte => escaped(byte))
-      == (old line).bytes + ['"'] + bytes.flat_map(byte => escaped(byte))
-
-    run = rest.span(plain)
-    prove every n in 0..run.size + 1 { rest[..n].flat_map(byte => escaped(byte)) == rest[..n] }
-    line.add(run)
-    if run.size == rest.size { break }
-    byte = Int(rest[run.size])
-    line.add("\\x")
-    line.add(hex_digits[byte / 16..=byte / 16])
-    line.add(hex_digits[byte % 16..=byte % 16])
-    rest = rest[run.size + 1..]
-  }
-
-  line.push('"')
 }

@@ -113,14 +113,6 @@ test "a tie is announced, and both readings are shown" {
     """
 }
 
-test "a message can't forge a line or control the terminal" (message: List<u8>) {
-  var line = ""
-  add_quoted(edit line, message)
-  expect line.bytes.all(byte => 0x20 <= byte < 0x7f) and line.count("\"") == 2
-  expect line.replace("%", "%25").replace("\\x", "%").bytes.percent_decode()
-    == concat(["\"", message, "\""])
-}
-
 test "a summary only counts the leftovers" {
   var writer = ring_after(2)
   writer.restart(0xb)

@@ -1,10 +1,17 @@
-// Splits a timeline by thread, and says how far each thread's last record can be trusted.
+// Splits a timeline by thread, chooses the records that each block shows, and says how far a
+// thread's last record can be trusted.
 must only panic explicitly
 
 import ./laps
 import ./layout { Capacity }
 import ./marks
-import ./records { Micros, Record }
+import ./records { Micros, Record, Ring }
+
+pub type RecordCount = Int where it >= 1, "must be 1 or more"
+
+// A block shows its thread's `last` records that match `text`. No thread is ruled out by `only` if
+// that's empty.
+pub data Selection { last: RecordCount, only: Set<u16> = Set(), text: List<u8> = [] }
 
 // One thread's part in a timeline.
 pub data Block {
@@ -106,6 +113,32 @@ fn unbroken_from(timeline: [Record], capacity: Capacity) -> Int {
   }
 
   0
+}
+
+// The places of a thread's last matching records, oldest first. If there are any, its very last
+// record is shown too, matching or not, so that no other can be taken for its last.
+pub fn places_to_show(
+  ring: Ring,
+  timeline: [Record],
+  block: Block,
+  selection: Selection,
+) -> List<Int> {
+  proved require marks.are_in(ring, timeline)
+  proved require block.is_of(timeline)
+  claim result.is_empty()
+    == every at in block.places { not marks.matches(ring, timeline[at], selection.text) }
+  claim result.is_empty() or result.last() == block.last_place()
+  claim every at in result { block.places.has(at) }
+
+  var shown = List<Int>()
+  for at in reverse block.places {
+    if shown.size == selection.last { break }
+    if ring.matches(timeline[at], selection.text) { shown.push(at) }
+  }
+
+  shown.reverse()
+  if shown.last() is some(at) and at != block.last_place() { shown.push(block.last_place()) }
+  shown
 }
 
 // How many records the gaps between two places have lost in all. It goes by the sequence numbers,

@@ -1,7 +1,6 @@
 // Compares the report by thread, and scan's with --match, with slow models that know only the text
 // of scan's full report.
-import ./records { Ring }
-import ./report { Detail, Selection }
+import ./report { Detail }
 import ./samples { empty_ring, tie_of_sessions }
 import ./writer { Event, Writer }
 
