@@ -2,6 +2,7 @@
 must only panic explicitly
 
 import io
+import ./doubts
 import ./layout { Header, header_size, magic }
 import ./quoting { add_quoted }
 import ./records { Offset, Record, Ring }
@@ -129,8 +130,8 @@ fn Scanner.read_ring(edit self, at: Int, ring: Ring, add: fn([u8]) fails io.Erro
   if @enclosing.last() is some(outer) { add("  lies inside ring {outer.number}\n") }
 
   recovered = recovery.recover(ring)
-  has_doubts = report.write_ring(ring, recovered, @detail, add)
-  if has_doubts or ring.header.is_damaged { @totals.doubtful += 1 }
+  report.write_ring(ring, recovered, @detail, add)
+  if doubts.is_doubtful(ring, recovered) { @totals.doubtful += 1 }
   add("\n")
 
   area_at = at + header_size

@@ -37,6 +37,14 @@ pub fn gap_between(older: Record, newer: Record, capacity: Capacity) -> Gap {
   }
 }
 
+// How many records the gaps between two places in a lap have lost in all. It goes by the sequence
+// numbers, which wrap, since visiting the gaps would take a pass over the lap.
+pub fn lost_between(lap: [Record], older: Int, newer: Int) -> u32 {
+  proved require 0 <= older < lap.size and 0 <= newer < lap.size
+
+  lap[newer].sequence -% lap[older].sequence -% u32.wrap(newer - older)
+}
+
 // Whether the missing records could have filled exactly these bytes.
 fn Gap.is_possible(self, capacity: Capacity) -> Bool {
   Int(@missing) * records.min_length <= @bytes <= Int(@missing) * records.largest_size(capacity)

@@ -27,6 +27,7 @@ pub fn check_tail(header: Header, timeline: [Record], votes: Votes) -> Verdict {
   require not timeline.is_empty()
   proved require marks.all_fit(timeline, header.capacity)
   claim if is_legal(header.tail, header.capacity) { result is not :impossible }
+  claim (result is :confirmed) == votes.tail
 
   if votes.tail { return :confirmed }
 
@@ -36,6 +37,11 @@ pub fn check_tail(header: Header, timeline: [Record], votes: Votes) -> Verdict {
   locate(header.tail, timeline, header.capacity)
 }
 
+// The head's vote isn't enough, as the tail's is, since it may be past a record that's lost.
+pub fn is_head_confirmed(header: Header, newest: Record) -> Bool {
+  header.head == end_of(newest, header.capacity)
+}
+
 pub fn check_head(header: Header, timeline: [Record], votes: Votes) -> Verdict {
   require not timeline.is_empty()
   proved require marks.all_fit(timeline, header.capacity)
@@ -43,10 +49,9 @@ pub fn check_head(header: Header, timeline: [Record], votes: Votes) -> Verdict {
   claim if is_legal(header.head, header.capacity) { result is not :impossible }
 
   newest = timeline[timeline.size - 1]
-  end = end_of(newest, header.capacity)
-  if header.head == end { return :confirmed }
+  if is_head_confirmed(header, newest) { return :confirmed }
   if votes.head {
-    return :reserving(distance(end, header.head, header.capacity))
+    return :reserving(distance(end_of(newest, header.capacity), header.head, header.capacity))
   }
 
   // A reservation that the tail doesn't agree with gets no vote, but it may be a new session's.

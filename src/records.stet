@@ -40,6 +40,8 @@ pub data Record {
 // `area` is shorter than the capacity if the dump ends inside the ring.
 pub data Ring { header: Header, area: [u8] } where area.size <= header.capacity
 
+pub fn Ring.is_cut_off(self) -> Bool { @area.size < @header.capacity }
+
 // The bytes that a record of this length takes, with its padding.
 pub fn padded_size(length: Length) -> Int { (Int(length) + 3) / 4 * 4 }
 

@@ -1,6 +1,7 @@
 // Writes the report on one ring. Every doubtful line has a ? in its first column.
 must only panic explicitly
 
+import ./doubts
 import ./laps { Gap }
 import ./marks
 import ./pointers { Verdict }
@@ -16,27 +17,14 @@ pub type Detail =
   | summary
   | threads(Selection)
 
-// Passes on the report a line or so at a time, and returns whether anything is doubtful.
-pub fn write_ring<E>(
-  ring: Ring,
-  recovered: Recovery,
-  detail: Detail,
-  add: fn([u8]) fails E,
-) -> Bool {
+// Passes on the report a line or so at a time.
+pub fn write_ring<E>(ring: Ring, recovered: Recovery, detail: Detail, add: fn([u8]) fails E) {
   proved require recovered.is_of(ring)
 
-  var is_doubtful = false
   write_lines(ring, recovered, detail, line => {
-    if line.starts_with("?") { is_doubtful = true }
     add(line)
     add("\n")
   })
-
-  // A record that isn't committed is a doubt, even if its thread's block is left out.
-  is_doubtful
-    or (detail is :threads(_) and recovered.readings.any(reading => {
-      recovered.timeline(reading).any(record => record.state is not :committed)
-    }))
 }
 
 // A full report owes every record a line, and one with --match owes it to those that match.
@@ -76,7 +64,7 @@ fn write_lines<E>(ring: Ring, recovered: Recovery, detail: Detail, print: fn(Str
   }
 
   header = ring.header
-  if ring.area.size < header.capacity {
+  if ring.is_cut_off() {
     print("? cut off: the dump ends after {ring.area.size} of the ring's bytes")
   }
 
@@ -211,10 +199,7 @@ fn write_threads<E>(
   }
 
   timeline = recovered.timeline(reading)
-  is_end_in_doubt = recovered.readings.size > 1
-    or not recovered.disputed.is_empty()
-    or pointers.check_head(ring.header, timeline, reading.votes) is not :confirmed
-
+  is_end_in_doubt = doubts.is_end_in_doubt(ring, recovered, reading)
   var absent = copy selection.only
   blocks = threads.blocks(timeline, ring.header.capacity, is_end_in_doubt)
 
@@ -282,7 +267,7 @@ fn write_block<E>(
     }
 
     if i > 0 {
-      lost = threads.lost_between(timeline, shown[i - 1], at)
+      lost = laps.lost_between(timeline, shown[i - 1], at)
       noun = if lost == 1 { "record" } else { "records" }
       if lost > 0 { print("?   {lost} lost {noun} may be this thread's") }
     }

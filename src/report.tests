@@ -4,18 +4,18 @@ import ./samples {
 }
 import ./writer { Writer }
 
-// The report on a ring, without its last newline, and whether the ring is doubtful.
-pub fn collect(ring: Ring, detail: Detail) -> (Text, Bool) {
-  var bytes = List<u8>()
-  is_doubtful = write_ring(ring, recovery.recover(ring), detail, piece => bytes.extend(piece))
-  text = bytes.into_text() else panic("a report is text")
-  (text.trim_suffix("\n"), is_doubtful)
-}
-
+// The report on a ring, without its last newline. Unless --thread leaves some out, it has to have a
+// line with a ? just if the ring is doubtful.
 pub fn report_on(ring: Ring, detail: Detail = :full) -> Text {
-  (text, is_doubtful) = collect(ring, detail)
-  expect is_doubtful == text.lines().any(line => line.starts_with("?"))
-  text
+  var bytes = List<u8>()
+  recovered = recovery.recover(ring)
+  write_ring(ring, recovered, detail, piece => bytes.extend(piece))
+  text = bytes.into_text() else panic("a report is text")
+  if not (detail is :threads(selection) and not selection.only.is_empty()) {
+    expect doubts.is_doubtful(ring, recovered) == text.lines().any(line => line.starts_with("?"))
+  }
+
+  text.trim_suffix("\n")
 }
 
 test "an undamaged ring" {

@@ -140,11 +140,3 @@ pub fn places_to_show(
   if shown.last() is some(at) and at != block.last_place() { shown.push(block.last_place()) }
   shown
 }
-
-// How many records the gaps between two places have lost in all. It goes by the sequence numbers,
-// which wrap, since visiting the gaps would take a pass over the timeline for each thread.
-pub fn lost_between(timeline: [Record], older: Int, newer: Int) -> u32 {
-  proved require 0 <= older < timeline.size and 0 <= newer < timeline.size
-
-  timeline[newer].sequence -% timeline[older].sequence -% u32.wrap(newer - older)
-}

@@ -1,6 +1,6 @@
 // Compares the report by thread, and scan's with --match, with slow models that know only the text
 // of scan's full report.
-import ./report { Detail }
+import ./report { Detail, report_on }
 import ./samples { empty_ring, tie_of_sessions }
 import ./writer { Event, Writer }
 
@@ -110,24 +110,22 @@ fn model(full: [Text], selection: Selection) -> List<Text> {
   out
 }
 
-fn lines_of(ring: Ring, detail: Detail) -> (List<Text>, Bool) {
-  (text, is_doubtful) = report.collect(ring, detail)
-  (text.lines().map(line => "{line}"), is_doubtful)
+fn lines_of(ring: Ring, detail: Detail) -> List<Text> {
+  report_on(ring, detail).lines().map(line => "{line}")
 }
 
+// `report_on` also checks that each report without --thread has a ? just if the ring is doubtful.
 fn check(ring: Ring, selection: Selection) {
-  (full, is_doubtful) = lines_of(ring, :full)
-  expect lines_of(ring, :threads(selection)) == (model(full, selection), is_doubtful)
+  full = lines_of(ring, :full)
+  expect lines_of(ring, :threads(selection)) == model(full, selection)
 
   matching = full.filter(
     line => line[1..].strip_prefix("   0x") is none or line_matches(line, selection.text)
   )
-  expect lines_of(ring, :matching(selection.text)) == (matching, is_doubtful)
+  expect lines_of(ring, :matching(selection.text)) == matching
 
   everyone = Selection { ..selection, only: Set() }
-  (lines, _) = lines_of(ring, :threads(everyone))
-  expect lines == model(full, everyone)
-  expect lines.any(line => line.starts_with("?")) == is_doubtful
+  expect lines_of(ring, :threads(everyone)) == model(full, everyone)
 }
 
 type Thread = u16 where it < 4
@@ -185,6 +183,6 @@ test "the reports match the models, and a ring is doubtful just if scan says so"
 // A table of all 65,536 threads for each reading would run out of time.
 test "a tie of 30,000 readings has a block for each" {
   writer = tie_of_sessions(30_000, thread: 65535)
-  (lines, _) = lines_of(writer.ring(), :threads(Selection { last: 3 }))
+  lines = lines_of(writer.ring(), :threads(Selection { last: 3 }))
   expect lines.count(line => line.starts_with("  thread 65535: 1 committed")) == 30_000
 }
