@@ -13,12 +13,12 @@ import ./report { Detail }
 pub data Totals {
   rings: Int = 0,
   doubtful: Int = 0,
-  unreadable: Int = 0,
+  not_read: Int = 0,      // The headers that were only listed, for either reason.
   is_name_missing: Bool,  // A name was asked for, and no ring that was read has it.
 }
 
 pub fn Totals.is_clean(self) -> Bool {
-  @rings > 0 and @doubtful == 0 and @unreadable == 0 and not @is_name_missing
+  @rings > 0 and @doubtful == 0 and @not_read == 0 and not @is_name_missing
 }
 
 // A ring's memory may have been reused for others, so the search goes on inside it. Each ring costs
@@ -58,50 +58,34 @@ pub fn scan(
   }
 
   add("{input.position()} bytes scanned: {totals.rings.with_noun("ring", "rings")}, ")
-  add("{totals.doubtful} with doubtful parts, {totals.unreadable} more not read\n")
+  add("{totals.doubtful} with doubtful parts, {totals.not_read} more not read\n")
   totals
 }
 
-// Reports on what begins with the magic at the input's position, and leaves that where it is.
-fn Scanner.visit(edit self, edit input: io.Reader, add: fn([u8]) fails io.Error) {
+// What a TRCRING1 in the dump turns out to be.
+type Sighting =
+  | ring(Header)
+  | quoted      // It's part of another ring's name, or of a committed message.
+  | plain_text  // Nothing but the magic suggests a ring, as in the tracer's own text.
+  | unreadable  // It may be a header, but it's cut off or too damaged to go by.
+  | too_deep    // It would be read, if it didn't lie inside so many rings.
+
+// Decides about the magic at the input's position, and leaves that where it is.
+fn identify(edit input: io.Reader, enclosing: [Enclosing]) -> Sighting {
   at = input.position()
-  @enclosing.retain(outer => outer.end > at)
-  if @enclosing.any(outer => outer.vouches_for(at)) { return }
+  if enclosing.any(outer => outer.vouches_for(at)) { return :quoted }
 
-  header = peek_header(edit input) else {
-    if not is_plain_text(edit input) { return @pass_over(at, "is damaged or cut off", add) }
-    return add("skipped: the {magic} at 0x{at.hex(8)} looks like plain text\n\n")
-  }
-
-  if @enclosing.size >= max_overlap {
-    return @pass_over(at, "lies inside {max_overlap} other rings", add)
-  }
-
-  _ = input.fill(header_size + header.capacity)
-  if @name == header.name { @totals.is_name_missing = false }
-
-  // A ring that isn't shown is still read, for its doubts and for the headers that it quotes.
-  is_shown = may_be_named(header, @name)
-  @read_ring(at, buffered_ring(input, header), piece => if is_shown { add(piece) })
-}
-
-fn may_be_named(header: Header, name: List<u8>?) -> Bool {
-  name is none or name == header.name or header.is_damaged
-}
-
-// The header at the input's position, if its checksum or an early record vouches for it.
-fn peek_header(edit input: io.Reader) -> Header? {
   _ = input.fill(header_size)
-  header = try layout.parse_header(input.buffered())
-  if not header.is_damaged or has_early_record(edit input, header) { header } else { none }
-}
-
-// Whether nothing but the magic suggests a ring at the input's position, as in the tracer's own
-// text.
-fn is_plain_text(edit input: io.Reader) -> Bool {
-  _ = input.fill(header_size)
-  supposed = layout.suppose_header(input.buffered()) else return false
-  not has_early_record(edit input, supposed)
+  match layout.parse_header(input.buffered()) {
+    :no_header => :unreadable
+    :illegal_capacity(id, is_damaged) => {
+      if is_damaged and not has_record_of_id(edit input, id) { :plain_text } else { :unreadable }
+    }
+    :header(header) => {
+      if header.is_damaged and not has_early_record(edit input, header) { return :unreadable }
+      if enclosing.size >= max_overlap { :too_deep } else { :ring(header) }
+    }
+  }
 }
 
 fn has_early_record(edit input: io.Reader, header: Header) -> Bool {
@@ -112,6 +96,38 @@ fn has_early_record(edit input: io.Reader, header: Header) -> Bool {
   buffered_ring(input, header).has_early_record()
 }
 
+// The same for a header that gives no size. The largest rules out the fewest records.
+fn has_record_of_id(edit input: io.Reader, id: u32) -> Bool {
+  require input.buffered().size >= header_size
+
+  _ = input.fill(header_size + records.early_size)
+  records.has_early_record_of(id, layout.max_capacity, input.buffered()[header_size..])
+}
+
+// Reports on what begins with the magic at the input's position, and leaves that where it is.
+fn Scanner.visit(edit self, edit input: io.Reader, add: fn([u8]) fails io.Error) {
+  at = input.position()
+  @enclosing.retain(outer => outer.end > at)
+  match identify(edit input, @enclosing) {
+    :quoted => {}
+    :plain_text => add("skipped: the {magic} at 0x{at.hex(8)} looks like plain text\n\n")
+    :unreadable => @pass_over(at, "is damaged or cut off", add)
+    :too_deep => @pass_over(at, "lies inside {max_overlap} other rings", add)
+    :ring(header) => {
+      _ = input.fill(header_size + header.capacity)
+      if @name == header.name { @totals.is_name_missing = false }
+
+      // A ring that isn't shown is still read, for its doubts and for the headers that it quotes.
+      is_shown = may_be_named(header, @name)
+      @read_ring(at, buffered_ring(input, header), piece => if is_shown { add(piece) })
+    }
+  }
+}
+
+fn may_be_named(header: Header, name: List<u8>?) -> Bool {
+  name is none or name == header.name or header.is_damaged
+}
+
 // As much of the ring at the input's position as has been read.
 fn buffered_ring(input: io.Reader, header: Header) -> Ring {
   require input.buffered().size >= header_size
@@ -120,7 +136,7 @@ fn buffered_ring(input: io.Reader, header: Header) -> Ring {
 }
 
 fn Scanner.pass_over(edit self, at: Int, reason: Str, add: fn([u8]) fails io.Error) {
-  @totals.unreadable += 1
+  @totals.not_read += 1
   add("? not read: the ring header at 0x{at.hex(8)} {reason}\n\n")
 }
 

@@ -27,15 +27,19 @@ pub data Header {
   is_damaged: Bool = false,  // It was found with a checksum that doesn't match.
 }
 
-// Reads the header at the start of `bytes` as it stands. Returns none if it's cut short, or its
-// capacity is illegal.
-pub fn parse_header(bytes: [u8]) -> Header? {
+pub type Parsed =
+  | header(Header)
+  | illegal_capacity(id: u32, is_damaged: Bool)
+  | no_header  // The bytes are too few, or don't begin with the magic.
+
+// Reads the header at the start of `bytes` as it stands.
+pub fn parse_header(bytes: [u8]) -> Parsed {
   // The name and the checksum decide neither whether it's parsed, nor where records are looked for.
-  claim (result is not none)
+  claim (result is :header(_))
     == (bytes.size >= 44
       and bytes.starts_with(magic)
       and Capacity.of(bytes.load_le32(12)) is not none)
-  claim if result is some(header) {
+  claim if result is :header(header) {
     header.id == bytes.load_le32(8)
       and header.capacity == bytes.load_le32(12)
       and header.head == bytes.load_le32(36)
@@ -43,31 +47,20 @@ pub fn parse_header(bytes: [u8]) -> Header? {
       and header.is_damaged == (bytes.load_le32(32) != crc.crc32c_of(0, bytes[..32]))
   }
 
-  if bytes.size < header_size or not bytes.starts_with(magic) { return none }
+  if bytes.size < header_size or not bytes.starts_with(magic) { return :no_header }
 
+  id = bytes.load_le32(8)
+  is_damaged = bytes.load_le32(checksum_at) != crc.crc32c(0, bytes[..checksum_at])
+  capacity = Capacity.of(bytes.load_le32(12)) else return :illegal_capacity(id, is_damaged)
   name = bytes[16..16 + name_size]
-  Header {
-    id: bytes.load_le32(8),
-    capacity: try Capacity.of(bytes.load_le32(12)),
+  :header(Header {
+    id,
+    capacity,
     name: name[..name.find_or_end(0)],
     head: bytes.load_le32(36),
     tail: bytes.load_le32(40),
-    is_damaged: not has_right_checksum(bytes),
-  }
-}
-
-// If `bytes` start with a whole header whose checksum fails and whose capacity is illegal, returns
-// one with its id and the largest capacity, by which to look for its records.
-pub fn suppose_header(bytes: [u8]) -> Header? {
-  if bytes.size < header_size or has_right_checksum(bytes) { return none }
-  if Capacity.of(bytes.load_le32(12)) is not none { return none }
-  Header { id: bytes.load_le32(8), capacity: max_capacity, name: [], is_damaged: true }
-}
-
-fn has_right_checksum(bytes: [u8]) -> Bool {
-  proved require bytes.size >= header_size
-
-  bytes.load_le32(checksum_at) == crc.crc32c(0, bytes[..checksum_at])
+    is_damaged,
+  })
 }
 
 pub fn Header.encode(self) -> List<u8> {

@@ -12,7 +12,7 @@ test "each field is where LAYOUT.md puts it" {
 
 test "a header reads back, whatever its pointers hold" (id: u32, head: u32, tail: u32) {
   header = Header { id, capacity: max_capacity, name: "sixteen-byte-tag".bytes, head, tail }
-  expect parse_header(header.encode()) == header
+  expect parse_header(header.encode()) == :header(header)
 }
 
 test "a flipped bit in the fixed fields is marked as damage, or leaves no header at all" {
@@ -21,17 +21,21 @@ test "a flipped bit in the fixed fields is marked as damage, or leaves no header
     bytes[bit / 8] ^= u8(1) << (bit % 8)
     capacity = bytes.load_le32(12)
     is_header = bit >= 8 * 8 and 256 <= capacity <= 256 << 20 and capacity % 4 == 0
-    expect parse_header(bytes)?.is_damaged == if is_header { true } else { none }
+    match parse_header(bytes) {
+      :header(header) => expect is_header and header.is_damaged
+      :illegal_capacity(id, is_damaged) => expect not is_header and id == 7 and is_damaged
+      :no_header => expect bit < 8 * 8
+    }
   }
 }
 
 test "a header that's cut short is refused" {
-  for size in 0..header_size { expect parse_header(sample().encode()[..size]) is none }
+  for size in 0..header_size { expect parse_header(sample().encode()[..size]) is :no_header }
 }
 
 test "an impossible capacity is refused, even with the right checksum" {
   var bytes = sample().encode()
   bytes.store_le32(12, each(0, 252, 258, (256 << 20) + 4))
   bytes.store_le32(32, crc.crc32c(0, bytes[..32]))
-  expect parse_header(bytes) is none
+  expect parse_header(bytes) == :illegal_capacity(7, false)
 }

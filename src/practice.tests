@@ -6,7 +6,7 @@ type Words = Int where 64 <= it <= 600
 
 // Reads an example as a scan would, and returns the starts that it finds and its report.
 fn solve(example: Example) -> (Set<Start>, Text) {
-  header = layout.parse_header(example.image) else panic("the header is never damaged")
+  :header(header) = layout.parse_header(example.image) else panic("the header is never damaged")
   ring = Ring { header, area: example.image[layout.header_size..] }
   recovered = recovery.recover(ring)
   firsts = recovered.readings.map(reading => recovered.records[reading.from])

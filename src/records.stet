@@ -2,7 +2,7 @@
 must only panic explicitly
 
 import crc
-import ./layout { Header }
+import ./layout { Capacity, Header }
 import ./marks
 
 pub const prefix_size = 24  // The fields that come before the message.
@@ -55,7 +55,7 @@ fn Record.vouched_end(self) -> Int {
 }
 
 // The most bytes that a record can take in a ring of this capacity.
-pub fn largest_size(capacity: layout.Capacity) -> Int { min(max_length, capacity / 16 * 4) }
+pub fn largest_size(capacity: Capacity) -> Int { min(max_length, capacity / 16 * 4) }
 
 // `prefix` is the start of a record. The place of the mark itself is ignored.
 pub fn begin_mark(ring_id: u32, offset: Offset, prefix: [u8]) -> u32 {
@@ -94,15 +94,15 @@ fn state_of(bytes: [u8], size: Int) -> State {
 }
 
 // Reads the record that begins at `offset`, if one does. `bytes` are the ring's from there on.
-fn parse_record(header: Header, offset: Offset, bytes: [u8]) -> Record? {
-  proved require offset < header.capacity
-  claim (result is not none) == marks.is_begun(header.id, header.capacity, offset, bytes)
+fn parse_record(ring_id: u32, capacity: Capacity, offset: Offset, bytes: [u8]) -> Record? {
+  proved require offset < capacity
+  claim (result is not none) == marks.is_begun(ring_id, capacity, offset, bytes)
   claim if result is some(record) { record.offset == offset and marks.spells(bytes, record) }
 
   if bytes.size < prefix_size { return none }
   length = try Length.of(bytes.load_le16(4))
-  if length > largest_size(header.capacity) { return none }
-  if bytes.load_le32(0) != begin_mark(header.id, offset, bytes) { return none }
+  if length > largest_size(capacity) { return none }
+  if bytes.load_le32(0) != begin_mark(ring_id, offset, bytes) { return none }
 
   Record {
     offset,
@@ -129,9 +129,17 @@ fn Ring.rejoin(self, offset: Offset, size: Int) -> List<u8> {
 pub fn Ring.has_early_record(self) -> Bool {
   claim result == any at in 0..4096 { marks.has_begin_mark(self, at) }
 
-  start = @rejoin(0, early_size)
-  for offset in 0..min(early_end, @area.size) by 4 {
-    if parse_record(@header, offset, start[offset..]) is not none { return true }
+  has_early_record_of(@header.id, @header.capacity, @rejoin(0, early_size))
+}
+
+// The same, given only an id and the first bytes of a data area, and supposing a capacity.
+pub fn has_early_record_of(ring_id: u32, capacity: Capacity, start: [u8]) -> Bool {
+  claim result == any at in 0..min(4096, start.size) {
+    at % 4 == 0 and marks.is_begun(ring_id, capacity, at, start[at..])
+  }
+
+  for offset in 0..min(early_end, min(capacity, start.size)) by 4 {
+    if parse_record(ring_id, capacity, offset, start[offset..]) is not none { return true }
   }
 
   false
@@ -184,7 +192,7 @@ pub fn Ring.survey(self) -> List<Record> {
 
     bytes = if offset < seam_at { @area[offset..] } else { seam[offset - seam_at..] }
     proof marks.enough_is_read(self, offset, bytes)
-    record = parse_record(@header, offset, bytes) else {
+    record = parse_record(@header.id, @header.capacity, offset, bytes) else {
       offset += 4
       continue
     }
