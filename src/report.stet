@@ -152,6 +152,11 @@ fn write_reading<E>(
     }
 
     if detail.lists(ring, record) {
+      // This record is the first match of those that are left.
+      prove if detail is :matching(text) {
+        timeline[i..].filter(one => marks.matches(ring, one, text)).get(0) == record
+      }
+
       print_record(edit line, mark_of(record), ring, record, print)
     }
   }
