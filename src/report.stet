@@ -353,9 +353,11 @@ fn gap_line(gap: Gap, next: Record) -> Text {
 fn tally(group: [Record]) -> Text { tally_by(group, record => record.state) }
 
 fn tally_by<T>(group: [T], state_of: fn(T) -> State) -> Text {
+  var counts = [0; State.all.size]
+  for item in group { counts[Int(state_of(item))] += 1 }
   State.all
     .filter_map(state => {
-      count = group.count(item => state_of(item) == state)
+      count = counts[Int(state)]
       if count > 0 { "{count} {state.name.replace("_", " ")}" } else { none }
     })
     .join(", ")
