@@ -4,7 +4,7 @@ import server/scenarios { CommandResult, run_command }
 import ./layout
 import ./main { with_tool }
 import ./practice { Damage }
-import ./samples { event, net_ring, opened_then, write_unfinished, zeros }
+import ./samples { event, net_ring, opened_then, ring_after, write_unfinished, zeros }
 
 test "the tracer's own text is skipped, and leaves a dump clean" with scenarios {
   var strings =
@@ -27,6 +27,15 @@ test "the tracer's own text is skipped, and leaves a dump clean" with scenarios 
   with_tool(() => {
     expect run_command("scan -", input: strings + opened_then(1143, "send").image())
       == CommandResult { stdout }
+  })
+}
+
+test "the tracer's own text is listed if what follows it spells a legal capacity" with scenarios {
+  strings = concat(["TRCRING1\0off\0`\0\0", zeros(28)])
+  with_tool(() => {
+    result = run_command("scan -", input: strings + ring_after(1).image())
+    expect result.exit_code == 1
+    expect result.stdout.starts_with("? not read: the ring header at 0x00000000 is damaged")
   })
 }
 

@@ -1,7 +1,7 @@
 import server/scenarios { CommandResult, run_command }
 import ./main { with_tool }
 import ./recovery
-import ./samples { event, net_ring, opened_then, ring_after, write_message }
+import ./samples { event, net_ring, opened_then, ring_after, write_message, zeros }
 import ./writer { Writer }
 
 // The verdicts on the tail and the head.
@@ -70,6 +70,14 @@ test "a ring with no records is doubtful unless both pointers are 0" with scenar
   with_tool(() => {
     expect run_command("scan -", input: net_ring().image() + other.image())
       == CommandResult { exit_code: 1, stdout }
+  })
+}
+
+test "a ring that's zeroed from its pointers on looks unused" with scenarios {
+  image = ring_after(9).image()[..36] + zeros(8 + 256)
+  with_tool(() => {
+    result = run_command("scan -", input: image)
+    expect result.exit_code == 0 and result.stdout.contains(": confirmed\n  no records\n")
   })
 }
 
