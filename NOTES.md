@@ -53,23 +53,21 @@ There are none.
 - Until a new session has a record, the timeline is what's left of the last session. A record that
   the new one has begun to overwrite is shown as lost, corrupt or unfinished. If that session's lap
   looks old, and no start has two votes, it ties with the starts that have the most.
-- A pointer is `unconfirmed` if it's caught between steps 1 and 2 of LAYOUT.md, or in a new session's
-  first reservation, since it can't be told from a wrong one. So is one that points to or inside a
-  record where the timeline doesn't explain it, since records may be lost.
+- A pointer is `unconfirmed` if it's caught between steps 1 and 2 of LAYOUT.md, or in a new
+  session's first reservation, since it can't be told from a wrong one. So is one that points to or
+  inside a record where the timeline doesn't explain it, since records may be lost.
 
 ### Which rings are read
 - The record that vouches for a damaged header may be in any state, but needs its first 24 bytes and
-  a length that the capacity allows. The ring is doubtful, and says so straight after its title.
+  a length that the capacity allows. The warning comes straight after the ring's title.
 - A `TRCRING1` is `skipped` only if its 44 bytes are all there. The search for its records supposes
-  the largest capacity. One that's in the name of an undamaged header, or in a committed message, is
-  ignored, and has no line. Any other that's neither read nor skipped is listed as not read.
+  the largest capacity.
 - A ring within another's stated size lies inside it, even if that one's header is damaged, and is
   read too. One that's inside 16 others is only listed, so that a pile of headers can't take
   quadratic time. To read it, pipe in the dump from its offset.
 - A ring that the end of the dump cuts off is read as far as it goes.
 
 ### What's printed
-- Leftovers alone don't make a ring doubtful, since an undamaged ring has them after a restart.
 - Bytes of a message that aren't printable ASCII, and `"` and `\`, are printed as `\xNN`.
 - In `threads`, the blocks come after a timeline's `gap` lines. Nothing is ordered by time, which
   needn't rise.
