@@ -57,9 +57,8 @@ pub fn fitting_readings(
   candidates.filter(reading => discarded.has(reading.from))
 }
 
-// Whether a new session's first write may just have discarded this lap. That can make it a timeline
-// without a vote, so the pointers aren't enough, as they are in `check_tail`. It has to be whole
-// too.
+// Whether a new session's first write may just have discarded this lap. Unlike `check_tail`, this
+// also asks that the lap is whole, since the answer can make it a timeline without a vote.
 pub fn looks_discarded(header: Header, ordered: [Record], lap: Lap) -> Bool {
   proved require lap.to <= ordered.size
 
