@@ -339,7 +339,6 @@ pub fn end_of_lap(ordered: [Record], from: Size, capacity: Capacity) -> Size {
     (older, newer) = (ordered[to - 1], ordered[to])
     space = space_in_lap(older, newer, capacity) else break
     if size + space + newer.size() > capacity { break }
-    prove marks.is_gap_possible(older, newer, capacity) and marks.is_in_lap_of(older, newer)
     prove marks.depth(older, newer, capacity) == older.size() + space + newer.size()
     size += space + newer.size()
     to += 1

@@ -105,13 +105,14 @@ proof fn survey_is_exact(ring: Ring, account: Account, found: [Record]) {
   prove every record in found { account.held.has(record) or account.leftovers.has(record) }
   held_are_apart(account.held, ring.header.capacity)
 
-  // Some record of the survey covers each held one's begin mark, and it can only be that one.
+  // The only record of the survey that can cover a held one's begin mark is that one.
   prove every record in account.held {
     every cover in found {
       if marks.vouches_for(cover, record.offset, ring.header.capacity) { cover == record }
     }
   }
 
+  // Some record does cover it, since a survey misses no begin mark.
   prove every record in account.held {
     any cover in found {
       marks.vouches_for(cover, record.offset, ring.header.capacity)
